@@ -1,0 +1,22 @@
+# Notes
+
+## Open questions
+SPEC.md leaves these to the restorer. Each says what the program does until she answers.
+
+- **Is a gap a whole missing tile?** It's taken to be one, so it always gets a replica. A chip in a
+  tile that's still there is marked as a crack or as lost glaze.
+- **May patterns share a kiln load?** They do, so that the client pays for the fewest loads. A
+  pattern's replicas are loaded one after another, but may be split between two loads even when they
+  would fit in one.
+- **What are the site minimums?** Two kinds are offered: the least that one treatment costs over the
+  whole panel, and the least that the whole job costs.
+- **Does a gap, or a firm tile, beside loose tiles belong to their area?** It doesn't. It's worked in
+  place, in an area with its own setup.
+
+## Rules that must always hold
+1. A tile is charged for each treatment at most once, even when several defects require it.
+2. Every tile gets all the steps that its damage requires, and no others.
+3. An original is priced for replacement only when I mark it beyond repair.
+4. Every replica has a place in a paid kiln load, and no load holds more than my kiln does.
+5. Loose tiles that touch are lifted together, and each area pays for one setup.
+6. The quote adds up to the cent, with color trials and site minimums apart from the areas.
