@@ -1,0 +1,79 @@
+// Reads a panel from a damage map, which has a line for each row and a word for each tile.
+//
+//     .  C   CG         # A comment runs to the end of its line.
+//     L  LG  M:camelia
+import ./panel { Condition, Defects, Panel }
+
+pub type Problem =
+  | no_tiles
+  | uneven_row(line: Int, found: Int, expected: Int)
+  | bad_tile(line: Int, word: Text, reason: BadTile)
+
+pub table BadTile  | message: Str {
+  unknown_mark     | "a tile is a dot, or some of the marks C, G, L, X and M"
+  damaged_gap      | "a missing tile can't have other marks"
+  no_pattern       | "a replica needs a pattern, as in M:camelia"
+  unwanted_pattern | "only a tile marked X or M has a pattern"
+}
+
+pub Problem is Shown {
+  fn text(self) -> Text {
+    match self {
+      :no_tiles => "the map has no tiles"
+      :uneven_row(line, found, expected) =>
+        "line {line}: this row has {found.with_noun("tile", "tiles")}, but the first has {expected}"
+      :bad_tile(line, word, reason) => "line {line}: \"{word}\": {reason.message}"
+    }
+  }
+}
+
+pub fn parse(text: Str) -> Panel {
+  var rows = List<List<Condition>>()
+  for index, whole_line in text.lines() {
+    line = index + 1
+    (content, _) = whole_line.cut('#')
+    row = content.words().map(word => {
+      parse_tile(word) catch reason { fail Problem.bad_tile(line, word, reason) }
+    })
+
+    if row.is_empty() { continue }
+
+    // A tile that was skipped would shift the rest of its row, and give them the wrong neighbors.
+    if rows.first() is some(first) and row.size != first.size {
+      fail Problem.uneven_row(line, row.size, first.size)
+    }
+
+    rows.push(row)
+  }
+
+  if rows.is_empty() { fail Problem.no_tiles }
+  Panel { rows }
+}
+
+fn parse_tile(word: Str) -> Condition {
+  // Only the restorer's own mark gives up an original, or says that there's none.
+  claim if succeeds and result is :beyond_repair(_, _) { word.cut(':').0.has('X') }
+  claim if succeeds and result is :gap(_) { word.cut(':').0 == "M" }
+
+  if word == "." { return :sound }
+
+  (marks, pattern) = word.cut(':')
+  if marks.is_empty() or not marks.bytes.all(mark => "CGLXM".has(mark)) {
+    fail BadTile.unknown_mark
+  }
+
+  is_loose = marks.has('L')
+  if not marks.has('X') and not marks.has('M') {
+    if pattern is not none { fail BadTile.unwanted_pattern }
+    return :repairable(Defects {
+      is_cracked: marks.has('C'),
+      has_lost_glaze: marks.has('G'),
+      is_loose,
+    })
+  }
+
+  if marks.has('M') and marks != "M" { fail BadTile.damaged_gap }
+  name = pattern else fail BadTile.no_pattern
+  if name.is_empty() { fail BadTile.no_pattern }
+  if marks == "M" { :gap(name) } else { :beyond_repair(name, is_loose) }
+}

@@ -1,0 +1,49 @@
+import ./panel { Position }
+
+test "each word is one tile, and its marks may come in any order" {
+  expect parse(". C GC\nLCG M:camélia LXC:barra\n").rows == [
+    [
+      :sound,
+      :repairable(Defects { is_cracked: true }),
+      :repairable(Defects { is_cracked: true, has_lost_glaze: true }),
+    ],
+    [
+      :repairable(Defects { is_cracked: true, has_lost_glaze: true, is_loose: true }),
+      :gap("camélia"),
+      :beyond_repair("barra", true),
+    ],
+  ]
+}
+
+test "comments, blank lines and a Windows editor's additions aren't rows" {
+  expect parse("\u{feff}# North wall\r\n\r\n.\tG  # by the door\r\n  L .") == parse(". G\nL .")
+}
+
+test "letters in a pattern's name aren't marks" {
+  expect parse("M:XL X:LM").rows == [[:gap("XL"), :beyond_repair("LM", false)]]
+}
+
+test "a tile that could be misread is refused" {
+  expect parse_tile(each("c", "Q", "C.", "..", ":barra", "C,G", "Ç")) fails :unknown_mark
+  expect parse_tile(each("ML:barra", "XM:barra")) fails :damaged_gap
+  expect parse_tile(each("M", "X", "XL:")) fails :no_pattern
+  expect parse_tile(each("CGL:barra", "C:")) fails :unwanted_pattern
+}
+
+test "a problem names its line in the file" {
+  expect parse("# Nave\n. .\n. Q") fails :bad_tile(3, "Q", :unknown_mark)
+  expect parse(". .\n\n. . C") fails :uneven_row(3, 3, 2)
+  expect parse(each("", "# Nave\n\n")) fails :no_tiles
+}
+
+test "any text is read or refused, without a panic" (text: Text) {
+  _ = parse(text) catch _ {}
+}
+
+test "damaged tiles are listed in reading order" {
+  expect parse(". . C\nM:barra . L").damaged() == [
+    Position { row: 1, column: 3 },
+    Position { row: 2, column: 1 },
+    Position { row: 2, column: 3 },
+  ]
+}

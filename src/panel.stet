@@ -1,0 +1,71 @@
+// A wall panel, as the restorer surveyed it.
+
+// Rows count from 1 at the top, and columns from 1 at the left.
+pub data Position { row: Int, column: Int }
+
+pub Position is Shown {
+  fn text(self) -> Text { "r{@row}c{@column}" }
+}
+
+// What's wrong with an original that can be saved.
+pub data Defects { is_cracked: Bool = false, has_lost_glaze: Bool = false, is_loose: Bool = false }
+
+// What she found at one position. Only the two cases that get a replica have a pattern to paint.
+pub type Condition =
+  | sound
+  | repairable(Defects)
+  | beyond_repair(pattern: Text, is_loose: Bool)
+  | gap(pattern: Text)
+
+pub data Panel { rows: List<List<Condition>> }
+
+pub fn Condition.needs_work(self) -> Bool {
+  match self {
+    :sound => false
+    :repairable(defects) => defects.is_cracked or defects.has_lost_glaze or defects.is_loose
+    :beyond_repair(_, _) | :gap(_) => true
+  }
+}
+
+pub fn Condition.is_loose(self) -> Bool {
+  match self {
+    :repairable(defects) => defects.is_loose
+    :beyond_repair(_, is_loose) => is_loose
+    :sound | :gap(_) => false
+  }
+}
+
+// The wall around the panel counts as sound, since there's nothing to do there either.
+pub fn Panel.at(self, position: Position) -> Condition {
+  if not (1 <= position.row <= @rows.size) { return :sound }
+  row = @rows[position.row - 1]
+  if 1 <= position.column <= row.size { row[position.column - 1] } else { :sound }
+}
+
+// Lists the positions that need work, in reading order.
+pub fn Panel.damaged(self) -> List<Position> {
+  claim every position: Position { result.has(position) == @at(position).needs_work() }
+  claim result.all_distinct(position => position)
+
+  var positions = List<Position>()
+  for row, conditions in @rows {
+    invariant positions.all_distinct(position => position)
+    invariant every position: Position {
+      positions.has(position) == (position.row <= row and @at(position).needs_work())
+    }
+
+    for column, condition in conditions {
+      invariant positions.all_distinct(position => position)
+      invariant every position: Position {
+        is_done = position.row <= row or (position.row == row + 1 and position.column <= column)
+        positions.has(position) == (is_done and @at(position).needs_work())
+      }
+
+      if condition.needs_work() {
+        positions.push(Position { row: row + 1, column: column + 1 })
+      }
+    }
+  }
+
+  positions
+}
