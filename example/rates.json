@@ -1,0 +1,22 @@
+{
+  "treatments": {
+    "face": { "per_tile": 3 },
+    "lift": { "per_tile": 9 },
+    "cut out": { "per_tile": 12 },
+    "clear mortar": { "per_tile": 5 },
+    "clean": { "per_tile": 4.50 },
+    "desalinate": { "per_tile": 6 },
+    "bond": { "per_tile": 14 },
+    "fill": { "per_tile": 8 },
+    "retouch": { "per_tile": 16 },
+    "set": { "per_tile": 11 }
+  },
+  "steps": {
+    "crack": ["clean", "bond", "fill", "retouch"],
+    "lost_glaze": ["clean", "fill", "retouch"],
+    "loose": ["face", "lift", "clear mortar", "clean", "desalinate", "set"],
+    "beyond_repair": ["cut out", "clear mortar", "set"],
+    "gap": ["clear mortar", "set"]
+  },
+  "setup": { "lifted": 60, "in_place": 15 }
+}

@@ -1,0 +1,66 @@
+// The restorer's treatments and rates, and the steps that each kind of damage requires.
+import json { Json }
+import ./money { Price }
+import ./panel { Condition }
+
+pub data Rates {
+  treatments: Map<Text, Treatment>,  // A quote lists them in this order.
+  steps: Steps,
+  setup: Setup,
+}
+
+pub data Treatment { per_tile: Price }
+
+// Names the treatments that each kind of damage requires.
+pub data Steps {
+  crack: List<Text>,
+  lost_glaze: List<Text>,
+  loose: List<Text>,
+  beyond_repair: List<Text>,
+  gap: List<Text>,
+}
+
+// What it costs to begin work on one area.
+pub data Setup { lifted: Price, in_place: Price }
+
+pub Rates is Json
+
+// The field is a path, such as setup.lifted. It's empty if the problem is with the whole text.
+pub data Problem { field: Text, reason: Text }
+
+pub Problem is Shown {
+  fn text(self) -> Text {
+    if @field.is_empty() { @reason } else { "{@field}: {@reason}" }
+  }
+}
+
+// A misspelled field is refused, since skipping it could leave a charge out of the quote.
+pub fn parse(source: [u8]) -> Rates {
+  json.decode_strict<Rates>(source) catch e { fail Problem { field: e.path, reason: "{e.reason}" } }
+}
+
+// Whether any of a tile's defects requires this treatment. A tile that's beyond repair is only
+// replaced, so its other defects require nothing.
+pub fn Steps.requires(self, condition: Condition, treatment: Text) -> Bool {
+  match condition {
+    :sound => false
+    :repairable(defects) => (defects.is_cracked and @crack.has(treatment))
+      or (defects.has_lost_glaze and @lost_glaze.has(treatment))
+      or (defects.is_loose and @loose.has(treatment))
+    :beyond_repair(_, _) => @beyond_repair.has(treatment)
+    :gap(_) => @gap.has(treatment)
+  }
+}
+
+// Returns a step that isn't among the treatments, and so couldn't be charged for.
+pub fn Rates.unpriced_step(self) -> Text? {
+  claim if result is some(name) { not @treatments.has(name) }
+  claim if result is none {
+    every condition: Condition, name: Text {
+      if @steps.requires(condition, name) { @treatments.has(name) }
+    }
+  }
+
+  Steps { crack, lost_glaze, loose, beyond_repair, gap } = @steps
+  (crack + lost_glaze + loose + beyond_repair + gap).first_where(name => not @treatments.has(name))
+}

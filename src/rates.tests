@@ -1,0 +1,44 @@
+import ./panel { Defects }
+import ./samples { rates_json, sample_rates }
+
+fn required(condition: Condition) -> List<Text> {
+  rates = sample_rates()
+  rates.treatments.keys().filter(name => rates.steps.requires(condition, name))
+}
+
+// Returns what's wrong with the sample after one edit.
+fn complaint(from: Str, to: Str) -> Text {
+  _ = parse(rates_json.replace(from, to)) catch e { return "{e}" }
+  "nothing"
+}
+
+test "each kind of damage expands into its steps" {
+  expect required(:sound).is_empty()
+  expect required(:repairable(Defects { has_lost_glaze: true })) == ["clean", "fill", "retouch"]
+  expect required(:gap("barra")) == ["clear mortar", "set"]
+}
+
+test "two defects share the steps that they have in common" {
+  expect required(:repairable(Defects { is_cracked: true, has_lost_glaze: true }))
+    == ["clean", "bond", "fill", "retouch"]
+}
+
+test "a tile that's beyond repair isn't conserved, even if it's loose" {
+  expect required(:beyond_repair("barra", each(false, true))) == ["cut out", "clear mortar", "set"]
+}
+
+test "a step with no rate is found" {
+  var rates = sample_rates()
+  expect rates.unpriced_step() is none
+  rates.steps.gap.push("grout")
+  expect rates.unpriced_step() == "grout"
+}
+
+test "rates that can't be right are refused" {
+  expect complaint("4.50", "-4.50") == "treatments.clean.per_tile: can't be negative"
+  expect complaint("4.50", "4.505")
+    == "treatments.clean.per_tile: must have at most 2 digits after the point"
+  expect complaint("4.50", "4,50") == "must be JSON, but has a syntax error at line 7, column 30"
+  expect complaint(`"bond": `, `"fill": `) == "treatments.fill: appears twice"
+  expect complaint("in_place", "inplace").ends_with("Did you mean in_place?")
+}

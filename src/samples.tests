@@ -1,0 +1,6 @@
+// What the other tests start from.
+import ./rates { Rates }
+
+pub const rates_json: [u8] = embed "../example/rates.json"
+
+pub fn sample_rates() -> Rates { rates.parse(rates_json) }
