@@ -1,0 +1,49 @@
+import ./damage_map
+import ./money { Euros, TooLarge }
+import ./samples { sample_rates }
+
+fn quote_for(map: Str, rates: Rates = sample_rates()) -> Quote {
+  price(damage_map.parse(map), rates)
+}
+
+fn AreaQuote.work(self) -> List<Text> {
+  @treatments.map(line => "{line.tiles.size} {line.treatment}")
+}
+
+test "a sound panel costs nothing" { expect quote_for(". .") == Quote { areas: [], total: 0 } }
+
+test "a tile with three defects is cleaned, filled and retouched once" {
+  [area] = quote_for("CGL").areas else panic("one tile is one area")
+  expect area.work().join(", ")
+    == "1 face, 1 lift, 1 clear mortar, 1 clean, 1 desalinate, 1 bond, 1 fill, 1 retouch, 1 set"
+  expect area.total == 136.50
+}
+
+test "a step that's listed twice for one defect is charged once" {
+  var rates = sample_rates()
+  rates.steps.crack = ["bond", "bond"]
+  expect quote_for("C", rates).areas[0].work() == ["1 bond"]
+}
+
+test "in an area, a treatment is charged only for the tiles that require it" {
+  expect quote_for("C G G").areas[0].work() == ["3 clean", "1 bond", "3 fill", "3 retouch"]
+}
+
+test "neighbors share a setup" {
+  expect quote_for("L . L").areas.map(area => area.total) == [98.50, 98.50]
+  expect quote_for("L L .").areas.map(area => area.total) == [137]
+  expect quote_for("G G L").areas.map(area => area.setup) == [15, 60]
+}
+
+test "a step with no rate is refused, and not left out" {
+  var rates = sample_rates()
+  rates.steps.crack.push("polish")
+  expect quote_for("C", rates) fails UnpricedStep { name: "polish" }
+}
+
+test "a total that's too large is refused" {
+  var rates = sample_rates()
+  rates.setup.lifted = Euros.units(Int.max_value() / 2)
+  expect quote_for("L L", rates).areas.size == 1
+  expect quote_for("L . L", rates) fails TooLarge {}
+}
