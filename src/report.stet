@@ -1,0 +1,68 @@
+// Writes a quote for a person to read.
+import unicode
+import ./area_quotes { AreaQuote }
+import ./money { Price }
+import ./panel { Panel, Position }
+import ./quote { Quote }
+
+// A description, how its amount was worked out, and the amount.
+type Row = List<Text>
+
+pub fn text(panel: Panel, quote: Quote) -> Text {
+  "Work areas\n{plan(panel, quote.areas)}\n{charges(quote)}"
+}
+
+// Draws the panel with each damaged tile's area number.
+fn plan(panel: Panel, areas: [AreaQuote]) -> Text {
+  var numbers = Map<Position, Int>()
+  for index, area in areas {
+    for tile in area.tiles { numbers[tile] = index + 1 }
+  }
+
+  width = "{areas.size}".size
+  var drawing = ""
+  for row, conditions in panel.rows {
+    for column in 0..conditions.size {
+      tile = Position { row: row + 1, column: column + 1 }
+      label = if numbers.get(tile) is some(number) { "{number}" } else { "." }
+      drawing.add("  {label.pad_start(width)}")
+    }
+
+    drawing.add("\n")
+  }
+
+  drawing
+}
+
+fn charges(quote: Quote) -> Text {
+  var rows = List<Row>()
+  for index, area in quote.areas { rows.append(area_rows(index + 1, area)) }
+  rows.push(["Total in euros", "", "{quote.total}"])
+  unicode.format_table(rows, [:left, :right, :right])
+}
+
+fn area_rows(number: Int, area: AreaQuote) -> List<Row> {
+  method = match area.method {
+    :lifted => "lifted"
+    :in_place => "in place"
+  }
+
+  var items: List<Row> = [item("setup", area.setup)]
+  for line in area.treatments {
+    items.push(item(line.treatment, line.amount, "{line.tiles.size} x {line.per_tile}"))
+  }
+
+  items.push(item("Area total", area.total))
+  section("Area {number}: {area.tiles.size.with_noun("tile", "tiles")} {method}", items)
+}
+
+fn section(heading: Text, items: List<Row>) -> List<Row> {
+  var rows: List<Row> = [[heading]]
+  rows.extend(items)
+  rows.push([])
+  rows
+}
+
+fn item(description: Str, amount: Price, working: Str = "") -> Row {
+  ["  {description}", working, "{amount}"]
+}
