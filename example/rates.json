@@ -18,5 +18,11 @@
     "beyond_repair": ["cut out", "clear mortar", "set"],
     "gap": ["clear mortar", "set"]
   },
-  "setup": { "lifted": 60, "in_place": 15 }
+  "setup": { "lifted": 60, "in_place": 15 },
+  "patterns": {
+    "barra": { "replica": 28 },
+    "camelia": { "replica": 42 },
+    "figura": { "replica": 130 }
+  },
+  "kiln": { "capacity": 3, "per_load": 70 }
 }

@@ -7,6 +7,8 @@ pub data Rates {
   treatments: Map<Text, Treatment>,  // A quote lists them in this order.
   steps: Steps,
   setup: Setup,
+  patterns: Map<Text, Pattern>,
+  kiln: Kiln,
 }
 
 pub data Treatment { per_tile: Price }
@@ -22,6 +24,12 @@ pub data Steps {
 
 // What it costs to begin work on one area.
 pub data Setup { lifted: Price, in_place: Price }
+
+// `replica` pays for making and painting one tile, but not for firing it.
+pub data Pattern { replica: Price }
+
+pub type Capacity = Int where it >= 1, "has to be at least 1"
+pub data Kiln { capacity: Capacity, per_load: Price }
 
 pub Rates is Json
 

@@ -40,5 +40,6 @@ test "rates that can't be right are refused" {
     == "treatments.clean.per_tile: must have at most 2 digits after the point"
   expect complaint("4.50", "4,50") == "must be JSON, but has a syntax error at line 7, column 30"
   expect complaint(`"bond": `, `"fill": `) == "treatments.fill: appears twice"
+  expect complaint(`"capacity": 3`, `"capacity": 0`) == "kiln.capacity: has to be at least 1"
   expect complaint("in_place", "inplace").ends_with("Did you mean in_place?")
 }
