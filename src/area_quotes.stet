@@ -1,5 +1,6 @@
 // Prices each work area of a panel.
 import ./areas { Area, Method, is_whole_area }
+import ./kiln { Replica }
 import ./money { Price }
 import ./panel { Panel, Position }
 import ./rates { Rates }
@@ -10,6 +11,7 @@ pub data AreaQuote {
   tiles: List<Position>,
   setup: Price,
   treatments: List<Line>,
+  replicas: List<Replica>,
   total: Price,
 }
 
@@ -30,26 +32,55 @@ pub spec fn keeps_neighbors_together(quoted: [AreaQuote], panel: Panel) -> Bool 
     }
 }
 
-// An area costs one setup and its treatments, at her rates.
+pub spec fn replicas_charged(quoted: [AreaQuote], tile: Position) -> Int {
+  quoted.sum(area => area.replicas.count(replica => replica.tile == tile))
+}
+
+// An area costs one setup, its treatments at her rates, and its replicas with their firing.
 pub spec fn AreaQuote.adds_up(self, rates: Rates) -> Bool {
   @setup == (if @method is :lifted { rates.setup.lifted } else { rates.setup.in_place })
     and (every line in @treatments { is_at_her_rate(line, rates) })
-    and @total.units == @setup.units + @treatments.sum(line => line.amount.units)
+    and @total.units
+      == @setup.units
+        + @treatments.sum(line => line.amount.units)
+        + @replicas.sum(replica => replica.price.units)
+        + @replicas.sum(replica => replica.firing.units)
 }
 
-pub fn price_all(panel: Panel, rates: Rates) -> List<AreaQuote> {
-  require rates.unpriced_step() is none
+pub spec fn AreaQuote.has_own_replicas(self, replicas: Map<Position, Replica>) -> Bool {
+  every replica in @replicas {
+    @tiles.has(replica.tile) and replicas.get(replica.tile) == replica
+  }
+}
+
+pub fn price_all(panel: Panel, rates: Rates, replicas: Map<Position, Replica>) -> List<AreaQuote> {
+  proved require rates.prices_every_step()
+  proved require every tile, replica in replicas {
+    replica.tile == tile and panel.at(tile).needs_work()
+  }
+
   claim if succeeds { charges_each_step_once(result, panel, rates) }
   claim if succeeds { keeps_neighbors_together(result, panel) }
   claim if succeeds {
-    every area in result { area.adds_up(rates) }
+    every area in result { area.adds_up(rates) and area.has_own_replicas(replicas) }
+  }
+
+  claim if succeeds {
+    every tile: Position {
+      replicas_charged(result, tile) == if replicas.has(tile) { 1 } else { 0 }
+    }
   }
 
   found = areas.find(panel)
   var quoted = List<AreaQuote>()
   for index, area in found {
     invariant every done in quoted { is_whole_area(panel, done.method, done.tiles) }
-    invariant every done in quoted { done.adds_up(rates) }
+    invariant every done in quoted { done.adds_up(rates) and done.has_own_replicas(replicas) }
+    invariant every tile: Position {
+      replicas_charged(quoted, tile)
+        == if replicas.has(tile) { quoted.sum(done => done.tiles.count_of(tile)) } else { 0 }
+    }
+
     invariant every tile: Position {
       quoted.sum(done => done.tiles.count_of(tile))
         == found[..index].sum(done => done.tiles.count_of(tile))
@@ -61,19 +92,31 @@ pub fn price_all(panel: Panel, rates: Rates) -> List<AreaQuote> {
         == if is_due { quoted.sum(done => done.tiles.count_of(tile)) } else { 0 }
     }
 
-    quoted.push(price_one(panel, rates, area))
+    quoted.push(price_one(panel, rates, replicas, area))
   }
 
   quoted
 }
 
-fn price_one(panel: Panel, rates: Rates, area: Area) -> AreaQuote {
+fn price_one(
+  panel: Panel,
+  rates: Rates,
+  replicas: Map<Position, Replica>,
+  area: Area,
+) -> AreaQuote {
+  proved require every tile, replica in replicas { replica.tile == tile }
   claim if succeeds { result.method == area.method and result.tiles == area.tiles }
   claim if succeeds {
     result.treatments == treatments.lines_for(panel, rates, area.tiles)
   }
 
-  claim if succeeds { result.adds_up(rates) }
+  claim if succeeds { result.adds_up(rates) and result.has_own_replicas(replicas) }
+  claim if succeeds {
+    every tile: Position {
+      result.replicas.count(replica => replica.tile == tile)
+        == if replicas.has(tile) { area.tiles.count_of(tile) } else { 0 }
+    }
+  }
 
   setup = match area.method {
     :lifted => rates.setup.lifted
@@ -81,6 +124,39 @@ fn price_one(panel: Panel, rates: Rates, area: Area) -> AreaQuote {
   }
 
   lines = treatments.lines_for(panel, rates, area.tiles)
-  total = money.total([setup, money.total(lines.map(line => line.amount))])
-  AreaQuote { method: area.method, tiles: area.tiles, setup, treatments: lines, total }
+  own_replicas = replicas_among(area.tiles, replicas)
+  total = money.total([
+    setup,
+    money.total(lines.map(line => line.amount)),
+    money.total(own_replicas.map(replica => replica.price)),
+    money.total(own_replicas.map(replica => replica.firing)),
+  ])
+
+  AreaQuote {
+    method: area.method,
+    tiles: area.tiles,
+    setup,
+    treatments: lines,
+    replicas: own_replicas,
+    total,
+  }
+}
+
+fn replicas_among(tiles: [Position], replicas: Map<Position, Replica>) -> List<Replica> {
+  proved require every tile, replica in replicas { replica.tile == tile }
+  claim every replica in result {
+    tiles.has(replica.tile) and replicas.get(replica.tile) == replica
+  }
+
+  claim every tile: Position {
+    result.count(replica => replica.tile == tile)
+      == if replicas.has(tile) { tiles.count_of(tile) } else { 0 }
+  }
+
+  var found = List<Replica>()
+  for tile in tiles {
+    if replicas.get(tile) is some(replica) { found.push(replica) }
+  }
+
+  found
 }

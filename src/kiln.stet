@@ -62,6 +62,38 @@ pub fn plan(orders: [Order], kiln: Kiln) -> List<Load> {
   loads
 }
 
+// Indexes the loads' replicas by the tiles that they replace.
+pub fn by_tile(loads: [Load]) -> Map<Position, Replica> {
+  claim every tile: Position { result.has(tile) == (places_for(loads, tile) > 0) }
+  claim every tile, replica in result {
+    replica.tile == tile and any load in loads { load.replicas.has(replica) }
+  }
+
+  var found = Map<Position, Replica>()
+  for index, load in loads {
+    invariant every tile: Position { found.has(tile) == (places_for(loads[..index], tile) > 0) }
+    invariant every tile, replica in found {
+      replica.tile == tile and any other in loads { other.replicas.has(replica) }
+    }
+
+    for place, replica in load.replicas {
+      invariant every tile: Position {
+        found.has(tile)
+          == (places_for(loads[..index], tile) > 0
+            or load.replicas[..place].count(it => it.tile == tile) > 0)
+      }
+
+      invariant every tile, known in found {
+        known.tile == tile and any other in loads { other.replicas.has(known) }
+      }
+
+      found[replica.tile] = replica
+    }
+  }
+
+  found
+}
+
 fn fill(number: Int, batch: [Order], kiln: Kiln) -> Load {
   require 1 <= batch.size <= kiln.capacity
   claim result.is_paid_and_fits(number, kiln)

@@ -47,6 +47,43 @@ test "the quote has a plan of the areas, and the charges for each" with scenario
   })
 }
 
+test "replicas are listed by pattern and by kiln load" with scenarios {
+  expected = """
+    Work areas
+      1  1  1  1
+
+    Area 1: 4 tiles in place
+      setup                               15.00
+      cut out                 1 x 12.00   12.00
+      clear mortar             4 x 5.00   20.00
+      set                     4 x 11.00   44.00
+      replica of barra        2 x 28.00   56.00
+      replica of camelia      2 x 42.00   84.00
+      share of kiln load 1      3 tiles   70.00
+      share of kiln load 2       1 tile   70.00
+      Area total                         371.00
+
+    Total in euros                       371.00
+
+    Kiln load 1: 70.00, included above
+      barra: r1c2 r1c4
+      camelia: r1c1
+    Kiln load 2: 70.00, included above
+      camelia: r1c3
+
+    """
+  with_map("M:camelia M:barra X:camelia M:barra", () => {
+    expect run_command("map rates") == CommandResult { stdout: expected }
+  })
+}
+
+test "a pattern with no price names its tile" with scenarios {
+  with_map(". M:rosa", () => {
+    expect run_command("map rates")
+      == refusal(1, `tile r1c2 needs the pattern "rosa", which isn't in the rates`)
+  })
+}
+
 test "a mistake in the map names its file and line" with scenarios {
   with_map(". .\n. M", () => {
     expect run_command("map rates")

@@ -10,7 +10,9 @@ fn AreaQuote.work(self) -> List<Text> {
   @treatments.map(line => "{line.tiles.size} {line.treatment}")
 }
 
-test "a sound panel costs nothing" { expect quote_for(". .") == Quote { areas: [], total: 0 } }
+test "a sound panel costs nothing" {
+  expect quote_for(". .") == Quote { areas: [], kiln_loads: [], total: 0 }
+}
 
 test "a tile with three defects is cleaned, filled and retouched once" {
   [area] = quote_for("CGL").areas else panic("one tile is one area")
@@ -33,6 +35,20 @@ test "neighbors share a setup" {
   expect quote_for("L . L").areas.map(area => area.total) == [98.50, 98.50]
   expect quote_for("L L .").areas.map(area => area.total) == [137]
   expect quote_for("G G L").areas.map(area => area.setup) == [15, 60]
+}
+
+test "an original is repaired however bad it is, until she marks it beyond repair" {
+  expect quote_for("CGL").areas[0].replicas.is_empty()
+
+  [area] = quote_for("CGLX:camelia").areas else panic("one tile is one area")
+  expect area.work() == ["1 cut out", "1 clear mortar", "1 set"]
+  expect area.total == 200  // 60 for setup, 28 for treatments, 42 for the replica and 70 to fire it
+}
+
+test "areas that are far apart share a kiln load" {
+  priced = quote_for("M:barra . M:camelia")
+  expect priced.kiln_loads.size == 1
+  expect priced.areas.map(area => area.total) == [94, 108]
 }
 
 test "a step with no rate is refused, and not left out" {

@@ -60,14 +60,16 @@ pub fn Steps.requires(self, condition: Condition, treatment: Text) -> Bool {
   }
 }
 
+pub spec fn Rates.prices_every_step(self) -> Bool {
+  every condition: Condition, name: Text {
+    if @steps.requires(condition, name) { @treatments.has(name) }
+  }
+}
+
 // Returns a step that isn't among the treatments, and so couldn't be charged for.
 pub fn Rates.unpriced_step(self) -> Text? {
   claim if result is some(name) { not @treatments.has(name) }
-  claim if result is none {
-    every condition: Condition, name: Text {
-      if @steps.requires(condition, name) { @treatments.has(name) }
-    }
-  }
+  claim if result is none { @prices_every_step() }
 
   Steps { crack, lost_glaze, loose, beyond_repair, gap } = @steps
   (crack + lost_glaze + loose + beyond_repair + gap).first_where(name => not @treatments.has(name))

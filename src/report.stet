@@ -1,6 +1,7 @@
 // Writes a quote for a person to read.
 import unicode
 import ./area_quotes { AreaQuote }
+import ./kiln { Load, Replica }
 import ./money { Price }
 import ./panel { Panel, Position }
 import ./quote { Quote }
@@ -9,7 +10,7 @@ import ./quote { Quote }
 type Row = List<Text>
 
 pub fn text(panel: Panel, quote: Quote) -> Text {
-  "Work areas\n{plan(panel, quote.areas)}\n{charges(quote)}"
+  "Work areas\n{plan(panel, quote.areas)}\n{charges(quote)}{loading_list(quote.kiln_loads)}"
 }
 
 // Draws the panel with each damaged tile's area number.
@@ -52,8 +53,44 @@ fn area_rows(number: Int, area: AreaQuote) -> List<Row> {
     items.push(item(line.treatment, line.amount, "{line.tiles.size} x {line.per_tile}"))
   }
 
+  items.extend(replica_rows(area.replicas))
   items.push(item("Area total", area.total))
   section("Area {number}: {area.tiles.size.with_noun("tile", "tiles")} {method}", items)
+}
+
+fn replica_rows(replicas: [Replica]) -> List<Row> {
+  loaded = replicas.sorted_by(replica => (replica.load, replica.pattern))
+  var rows = List<Row>()
+  for pattern, group in loaded.group_by(replica => replica.pattern) {
+    amount = subtotal(group.map(replica => replica.price))
+    rows.push(item("replica of {pattern}", amount, "{group.size} x {group[0].price}"))
+  }
+
+  for load, group in loaded.group_by(replica => replica.load) {
+    amount = subtotal(group.map(replica => replica.firing))
+    rows.push(item("share of kiln load {load}", amount, group.size.with_noun("tile", "tiles")))
+  }
+
+  rows
+}
+
+fn subtotal(prices: [Price]) -> Price {
+  money.total(prices) catch _ { panic("part of an area is no more than its total") }
+}
+
+// Says what goes into each firing.
+fn loading_list(loads: [Load]) -> Text {
+  if loads.is_empty() { return "" }
+
+  var rows: List<Row> = [[]]
+  for index, load in loads {
+    rows.push(["Kiln load {index + 1}: {load.price}, included above"])
+    for pattern, group in load.replicas.group_by(replica => replica.pattern) {
+      rows.push(["  {pattern}: {group.map(replica => "{replica.tile}").join(" ")}"])
+    }
+  }
+
+  unicode.format_table(rows, [])
 }
 
 fn section(heading: Text, items: List<Row>) -> List<Row> {
