@@ -20,9 +20,9 @@
   },
   "setup": { "lifted": 60, "in_place": 15 },
   "patterns": {
-    "barra": { "replica": 28 },
-    "camelia": { "replica": 42 },
-    "figura": { "replica": 130 }
+    "barra": { "replica": 28, "color_trial": 35 },
+    "camelia": { "replica": 42, "color_trial": 50 },
+    "figura": { "replica": 130, "color_trial": 90 }
   },
   "kiln": { "capacity": 3, "per_load": 70 }
 }

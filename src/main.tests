@@ -63,7 +63,11 @@ test "replicas are listed by pattern and by kiln load" with scenarios {
       share of kiln load 2       1 tile   70.00
       Area total                         371.00
 
-    Total in euros                       371.00
+    Color trials
+      barra                               35.00
+      camelia                             50.00
+
+    Total in euros                       456.00
 
     Kiln load 1: 70.00, included above
       barra: r1c2 r1c4

@@ -2,6 +2,7 @@
 import ./area_quotes {
   AreaQuote, charges_each_step_once, keeps_neighbors_together, replicas_charged,
 }
+import ./color_trials { ColorTrial, has_one_for_each_pattern }
 import ./kiln { Load, places_for }
 import ./money { Price }
 import ./panel { Panel, Position }
@@ -11,6 +12,7 @@ import ./replicas { needs_replica }
 pub data Quote {
   areas: List<AreaQuote>,
   kiln_loads: List<Load>,  // The areas pay for these, through their replicas.
+  color_trials: List<ColorTrial>,
   total: Price,
 }
 
@@ -54,17 +56,27 @@ pub fn price(panel: Panel, rates: Rates) -> Quote {
   claim if succeeds { keeps_neighbors_together(result.areas, panel) }
   claim if succeeds { result.replaces_only_as_marked(panel, rates) }
   claim if succeeds { result.fires_every_replica(rates) }
+  claim if succeeds { has_one_for_each_pattern(result.color_trials, panel, rates) }
   claim if succeeds {
     every area in result.areas { area.adds_up(rates) }
   }
 
   claim if succeeds {
-    result.total.units == result.areas.sum(area => area.total.units)
+    result.total.units
+      == result.areas.sum(area => area.total.units)
+        + result.color_trials.sum(trial => trial.price.units)
   }
 
   if rates.unpriced_step() is some(name) { fail UnpricedStep { name } }
 
-  kiln_loads = kiln.plan(replicas.orders(panel, rates), rates.kiln)
+  orders = replicas.orders(panel, rates)
+  kiln_loads = kiln.plan(orders, rates.kiln)
   areas = area_quotes.price_all(panel, rates, kiln.by_tile(kiln_loads))
-  Quote { areas, kiln_loads, total: money.total(areas.map(area => area.total)) }
+  trials = color_trials.for_orders(orders, rates)
+  total = money.total([
+    money.total(areas.map(area => area.total)),
+    money.total(trials.map(trial => trial.price)),
+  ])
+
+  Quote { areas, kiln_loads, color_trials: trials, total }
 }

@@ -11,7 +11,7 @@ fn AreaQuote.work(self) -> List<Text> {
 }
 
 test "a sound panel costs nothing" {
-  expect quote_for(". .") == Quote { areas: [], kiln_loads: [], total: 0 }
+  expect quote_for(". .") == Quote { areas: [], kiln_loads: [], color_trials: [], total: 0 }
 }
 
 test "a tile with three defects is cleaned, filled and retouched once" {
@@ -49,6 +49,12 @@ test "areas that are far apart share a kiln load" {
   priced = quote_for("M:barra . M:camelia")
   expect priced.kiln_loads.size == 1
   expect priced.areas.map(area => area.total) == [94, 108]
+}
+
+test "a pattern has one color trial, however many areas and loads it's in" {
+  priced = quote_for("M:barra . X:barra . M:barra M:barra")
+  expect priced.color_trials == [ColorTrial { pattern: "barra", price: 35 }]
+  expect priced.total == priced.areas.sum(area => area.total) + 35
 }
 
 test "a step with no rate is refused, and not left out" {

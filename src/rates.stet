@@ -26,7 +26,7 @@ pub data Steps {
 pub data Setup { lifted: Price, in_place: Price }
 
 // `replica` pays for making and painting one tile, but not for firing it.
-pub data Pattern { replica: Price }
+pub data Pattern { replica: Price, color_trial: Price }
 
 pub type Capacity = Int where it >= 1, "has to be at least 1"
 pub data Kiln { capacity: Capacity, per_load: Price }

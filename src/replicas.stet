@@ -18,9 +18,13 @@ pub spec fn needs_replica(condition: Condition) -> Bool {
   condition is :beyond_repair(_, _) | :gap(_)
 }
 
+pub spec fn is_marked_for(condition: Condition, pattern: Text) -> Bool {
+  condition is :beyond_repair(name, _) | :gap(name) and name == pattern
+}
+
 // Whether an order is for the pattern that she marked on its tile, at that pattern's price.
 pub spec fn Order.is_as_marked(self, panel: Panel, rates: Rates) -> Bool {
-  (panel.at(@tile) is :beyond_repair(name, _) | :gap(name) and name == @pattern)
+  is_marked_for(panel.at(@tile), @pattern)
     and (rates.patterns.get(@pattern) is some(pattern) and pattern.replica == @price)
 }
 

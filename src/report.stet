@@ -38,6 +38,9 @@ fn plan(panel: Panel, areas: [AreaQuote]) -> Text {
 fn charges(quote: Quote) -> Text {
   var rows = List<Row>()
   for index, area in quote.areas { rows.append(area_rows(index + 1, area)) }
+  rows.append(
+    section("Color trials", quote.color_trials.map(trial => item(trial.pattern, trial.price)))
+  )
   rows.push(["Total in euros", "", "{quote.total}"])
   unicode.format_table(rows, [:left, :right, :right])
 }
@@ -94,6 +97,8 @@ fn loading_list(loads: [Load]) -> Text {
 }
 
 fn section(heading: Text, items: List<Row>) -> List<Row> {
+  if items.is_empty() { return [] }
+
   var rows: List<Row> = [[heading]]
   rows.extend(items)
   rows.push([])
