@@ -5,7 +5,7 @@
     "cut out": { "per_tile": 12 },
     "clear mortar": { "per_tile": 5 },
     "clean": { "per_tile": 4.50 },
-    "desalinate": { "per_tile": 6 },
+    "desalinate": { "per_tile": 6, "site_minimum": 80 },
     "bond": { "per_tile": 14 },
     "fill": { "per_tile": 8 },
     "retouch": { "per_tile": 16 },
@@ -24,5 +24,6 @@
     "camelia": { "replica": 42, "color_trial": 50 },
     "figura": { "replica": 130, "color_trial": 90 }
   },
-  "kiln": { "capacity": 3, "per_load": 70 }
+  "kiln": { "capacity": 3, "per_load": 70 },
+  "site_minimum": 350
 }

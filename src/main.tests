@@ -22,24 +22,28 @@ test "the quote has a plan of the areas, and the charges for each" with scenario
       .  .  2
 
     Area 1: 2 tiles in place
-      setup                               15.00
-      clean                    2 x 4.50    9.00
-      bond                    1 x 14.00   14.00
-      fill                     2 x 8.00   16.00
-      retouch                 2 x 16.00   32.00
-      Area total                          86.00
+      setup                                     15.00
+      clean                          2 x 4.50    9.00
+      bond                          1 x 14.00   14.00
+      fill                           2 x 8.00   16.00
+      retouch                       2 x 16.00   32.00
+      Area total                                86.00
 
     Area 2: 1 tile lifted
-      setup                               60.00
-      face                     1 x 3.00    3.00
-      lift                     1 x 9.00    9.00
-      clear mortar             1 x 5.00    5.00
-      clean                    1 x 4.50    4.50
-      desalinate               1 x 6.00    6.00
-      set                     1 x 11.00   11.00
-      Area total                          98.50
+      setup                                     60.00
+      face                           1 x 3.00    3.00
+      lift                           1 x 9.00    9.00
+      clear mortar                   1 x 5.00    5.00
+      clean                          1 x 4.50    4.50
+      desalinate                     1 x 6.00    6.00
+      set                           1 x 11.00   11.00
+      Area total                                98.50
 
-    Total in euros                       184.50
+    Site minimums
+      desalinate                 80.00 - 6.00   74.00
+      the whole job           350.00 - 258.50   91.50
+
+    Total in euros                             350.00
 
     """
   with_map("CG G .\n. . L", () => {

@@ -4,6 +4,7 @@ import ./area_quotes {
 }
 import ./color_trials { ColorTrial, has_one_for_each_pattern }
 import ./kiln { Load, places_for }
+import ./minimums { TopUp, TreatmentMinimum, covers_shortfalls }
 import ./money { Price }
 import ./panel { Panel, Position }
 import ./rates { Rates }
@@ -13,6 +14,8 @@ pub data Quote {
   areas: List<AreaQuote>,
   kiln_loads: List<Load>,  // The areas pay for these, through their replicas.
   color_trials: List<ColorTrial>,
+  treatment_minimums: List<TreatmentMinimum>,
+  job_minimum: TopUp?,
   total: Price,
 }
 
@@ -51,6 +54,18 @@ spec fn Quote.fires_every_replica(self, rates: Rates) -> Bool {
     }
 }
 
+// The total is the sum of the parts that are shown, and it's raised only as far as her minimum.
+spec fn Quote.adds_up(self, rates: Rates) -> Bool {
+  parts = @areas.sum(area => area.total.units)
+    + @color_trials.sum(trial => trial.price.units)
+    + @treatment_minimums.sum(minimum => minimum.top_up.amount.units)
+  raised_by = if @job_minimum is some(top_up) { top_up.amount.units } else { 0 }
+
+  (every area in @areas { area.adds_up(rates) })
+    and @total.units == parts + raised_by
+    and @total.units == if @areas.size == 0 { parts } else { max(parts, rates.site_minimum.units) }
+}
+
 pub fn price(panel: Panel, rates: Rates) -> Quote {
   claim if succeeds { charges_each_step_once(result.areas, panel, rates) }
   claim if succeeds { keeps_neighbors_together(result.areas, panel) }
@@ -58,25 +73,36 @@ pub fn price(panel: Panel, rates: Rates) -> Quote {
   claim if succeeds { result.fires_every_replica(rates) }
   claim if succeeds { has_one_for_each_pattern(result.color_trials, panel, rates) }
   claim if succeeds {
-    every area in result.areas { area.adds_up(rates) }
+    covers_shortfalls(
+      result.treatment_minimums,
+      result.areas.flat_map(area => area.treatments),
+      rates,
+    )
   }
 
-  claim if succeeds {
-    result.total.units
-      == result.areas.sum(area => area.total.units)
-        + result.color_trials.sum(trial => trial.price.units)
-  }
+  claim if succeeds { result.adds_up(rates) }
 
   if rates.unpriced_step() is some(name) { fail UnpricedStep { name } }
 
   orders = replicas.orders(panel, rates)
   kiln_loads = kiln.plan(orders, rates.kiln)
   areas = area_quotes.price_all(panel, rates, kiln.by_tile(kiln_loads))
+
+  // An area's replica comes from a load, and so from an order.
+  prove every area in areas {
+    every replica in area.replicas { orders.has(replica.order()) }
+  }
+
   trials = color_trials.for_orders(orders, rates)
-  total = money.total([
+  treatment_minimums = minimums.for_treatments(areas.flat_map(area => area.treatments), rates)
+  charged = money.total([
     money.total(areas.map(area => area.total)),
     money.total(trials.map(trial => trial.price)),
+    money.total(treatment_minimums.map(minimum => minimum.top_up.amount)),
   ])
 
-  Quote { areas, kiln_loads, color_trials: trials, total }
+  // A sound panel needs no visit, so it has no minimum.
+  job_minimum = if areas.is_empty() { none } else { minimums.top_up(charged, rates.site_minimum) }
+  total = job_minimum?.minimum else charged
+  Quote { areas, kiln_loads, color_trials: trials, treatment_minimums, job_minimum, total }
 }

@@ -10,8 +10,15 @@ fn AreaQuote.work(self) -> List<Text> {
   @treatments.map(line => "{line.tiles.size} {line.treatment}")
 }
 
-test "a sound panel costs nothing" {
-  expect quote_for(". .") == Quote { areas: [], kiln_loads: [], color_trials: [], total: 0 }
+test "a sound panel costs nothing, whatever the minimums" {
+  expect quote_for(". .") == Quote {
+    areas: [],
+    kiln_loads: [],
+    color_trials: [],
+    treatment_minimums: [],
+    job_minimum: none,
+    total: 0,
+  }
 }
 
 test "a tile with three defects is cleaned, filled and retouched once" {
@@ -55,6 +62,23 @@ test "a pattern has one color trial, however many areas and loads it's in" {
   priced = quote_for("M:barra . X:barra . M:barra M:barra")
   expect priced.color_trials == [ColorTrial { pattern: "barra", price: 35 }]
   expect priced.total == priced.areas.sum(area => area.total) + 35
+}
+
+test "a treatment's minimum is for the whole site, and only if it's used" {
+  [minimum] = quote_for("L . L").treatment_minimums else panic("only one treatment has a minimum")
+  expect minimum.treatment == "desalinate"
+  expect minimum.top_up == TopUp { minimum: 80, charged: 12, amount: 68 }
+  expect quote_for("L ".repeat(14)).treatment_minimums.is_empty()
+  expect quote_for("C").treatment_minimums.is_empty()
+}
+
+test "color trials count toward the job's minimum, which adds nothing once it's met" {
+  var rates = sample_rates()
+  expect quote_for("M:barra", rates).job_minimum
+    == TopUp { minimum: 350, charged: 164, amount: 186 }
+  rates.site_minimum = 164
+  expect quote_for("M:barra", rates).job_minimum is none
+  expect quote_for("M:barra", rates).total == 164
 }
 
 test "a step with no rate is refused, and not left out" {

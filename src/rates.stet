@@ -9,9 +9,13 @@ pub data Rates {
   setup: Setup,
   patterns: Map<Text, Pattern>,
   kiln: Kiln,
+  site_minimum: Price = 0,  // The least that a job costs.
 }
 
-pub data Treatment { per_tile: Price }
+pub data Treatment {
+  per_tile: Price,
+  site_minimum: Price = 0,  // The least that it costs over the whole panel, if it's used at all.
+}
 
 // Names the treatments that each kind of damage requires.
 pub data Steps {

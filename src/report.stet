@@ -2,6 +2,7 @@
 import unicode
 import ./area_quotes { AreaQuote }
 import ./kiln { Load, Replica }
+import ./minimums { TopUp }
 import ./money { Price }
 import ./panel { Panel, Position }
 import ./quote { Quote }
@@ -41,6 +42,7 @@ fn charges(quote: Quote) -> Text {
   rows.append(
     section("Color trials", quote.color_trials.map(trial => item(trial.pattern, trial.price)))
   )
+  rows.append(section("Site minimums", minimum_rows(quote)))
   rows.push(["Total in euros", "", "{quote.total}"])
   unicode.format_table(rows, [:left, :right, :right])
 }
@@ -79,6 +81,16 @@ fn replica_rows(replicas: [Replica]) -> List<Row> {
 
 fn subtotal(prices: [Price]) -> Price {
   money.total(prices) catch _ { panic("part of an area is no more than its total") }
+}
+
+fn minimum_rows(quote: Quote) -> List<Row> {
+  var rows = quote.treatment_minimums.map(minimum => top_up_row(minimum.treatment, minimum.top_up))
+  if quote.job_minimum is some(top_up) { rows.push(top_up_row("the whole job", top_up)) }
+  rows
+}
+
+fn top_up_row(description: Str, top_up: TopUp) -> Row {
+  item(description, top_up.amount, "{top_up.minimum} - {top_up.charged}")
 }
 
 // Says what goes into each firing.

@@ -5,6 +5,6 @@ example=$(dirname "$0")/../example
 
 printf 'L L .\n' > map
 "$PROGRAM" map "$example/rates.json" > out
-grep -q '^Total in euros  *137.00$' out
+grep -q '^Total in euros  *350.00$' out
 
 "$PROGRAM" --help | grep -q usage

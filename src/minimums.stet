@@ -1,0 +1,52 @@
+// Tops up work that's too small to reach the restorer's site minimums.
+import ./money { Price }
+import ./rates { Rates }
+import ./treatments { Line }
+
+// What has to be added to a charge so that it reaches its minimum.
+pub data TopUp { minimum: Price, charged: Price, amount: Price }
+
+pub data TreatmentMinimum { treatment: Text, top_up: TopUp }
+
+// Returns none if the charge is enough already.
+pub fn top_up(charged: Price, minimum: Price) -> TopUp? {
+  if charged < minimum { TopUp { minimum, charged, amount: minimum - charged } } else { none }
+}
+
+// What the minimum adds to a treatment, given the lines of every area. One that isn't used has
+// none.
+spec fn shortfall(lines: [Line], rates: Rates, name: Text) -> Int {
+  treatment = rates.treatments.get(name) else return 0
+  used = lines.filter(line => line.treatment == name)
+  if used.size == 0 { return 0 }
+  max(treatment.site_minimum.units - used.sum(line => line.amount.units), 0)
+}
+
+// Each treatment is topped up by just what it falls short.
+pub spec fn covers_shortfalls(minimums: [TreatmentMinimum], lines: [Line], rates: Rates) -> Bool {
+  every name: Text {
+    minimums.sum(it => if it.treatment == name { it.top_up.amount.units } else { 0 })
+      == shortfall(lines, rates, name)
+  }
+}
+
+pub fn for_treatments(lines: [Line], rates: Rates) -> List<TreatmentMinimum> {
+  claim if succeeds { covers_shortfalls(result, lines, rates) }
+
+  var minimums = List<TreatmentMinimum>()
+  for name, treatment in rates.treatments {
+    invariant every other: Text {
+      minimums.sum(it => if it.treatment == other { it.top_up.amount.units } else { 0 })
+        == if _rest.has(other) { 0 } else { shortfall(lines, rates, other) }
+    }
+
+    used = lines.filter(line => line.treatment == name)
+    if used.is_empty() { continue }
+    charged = money.total(used.map(line => line.amount))
+    if top_up(charged, treatment.site_minimum) is some(needed) {
+      minimums.push(TreatmentMinimum { treatment: name, top_up: needed })
+    }
+  }
+
+  minimums
+}
