@@ -1,10 +1,10 @@
 #!/bin/sh
-# Tries the built program, $PROGRAM, on the sample rates. It runs in an empty folder.
+# Tries the built program, $PROGRAM, on the example. It runs in an empty folder.
 set -e
 example=$(dirname "$0")/../example
 
-printf 'L L .\n' > map
-"$PROGRAM" map "$example/rates.json" > out
-grep -q '^Total in euros  *350.00$' out
+"$PROGRAM" "$example/panel.txt" "$example/rates.json" > out
+diff "$example/quote.txt" out
 
-"$PROGRAM" --help | grep -q usage
+"$PROGRAM" --help > out
+grep -q usage out

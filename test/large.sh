@@ -1,0 +1,26 @@
+#!/bin/sh
+# Prices panels of 300 by 300 tiles, which is more than any real wall has. The totals were worked
+# out by hand from the example's rates.
+set -e
+rates=$(dirname "$0")/../example/rates.json
+
+# Lays two kinds of tile out like a chessboard, and expects this total.
+expect_total() {
+  awk -v even="$1" -v odd="$2" 'BEGIN {
+    for (row = 0; row < 300; row++) {
+      for (column = 0; column < 300; column++) printf "%s ", (row + column) % 2 ? odd : even
+      print ""
+    }
+  }' > map
+  "$PROGRAM" map "$rates" > out
+  grep -q "^Total in euros  *$3\$" out || { echo "$1 and $2: $(grep '^Total' out)"; exit 1; }
+}
+
+# One lifted area: 60 + 90,000 x 76.50
+expect_total CGL CGL 6885060.00
+
+# An area for each tile: 45,000 x 98.50 + 45,000 x 57.50
+expect_total L C 7020000.00
+
+# 30,000 kiln loads: 15 + 90,000 x 16 + 45,000 x (28 + 42) + 30,000 x 70 + 35 + 50
+expect_total M:barra M:camelia 6690100.00
