@@ -74,8 +74,6 @@ pub fn price_all(panel: Panel, rates: Rates, replicas: Map<Position, Replica>) -
   found = areas.find(panel)
   var quoted = List<AreaQuote>()
   for index, area in found {
-    invariant every done in quoted { is_whole_area(panel, done.method, done.tiles) }
-    invariant every done in quoted { done.adds_up(rates) and done.has_own_replicas(replicas) }
     invariant every tile: Position {
       replicas_charged(quoted, tile)
         == if replicas.has(tile) { quoted.sum(done => done.tiles.count_of(tile)) } else { 0 }

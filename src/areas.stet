@@ -47,7 +47,6 @@ pub fn find(panel: Panel) -> List<Area> {
   var areas = List<Area>(), placed = Set<Position>()
   damaged = panel.damaged()
   for index, start in damaged {
-    invariant every area in areas { is_whole_area(panel, area.method, area.tiles) }
     invariant every earlier in damaged[..index] { placed.has(earlier) }
     invariant every tile in placed { panel.at(tile).needs_work() }
     invariant splits_no_area(panel, placed)

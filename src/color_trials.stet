@@ -33,7 +33,6 @@ pub fn for_orders(orders: [Order], rates: Rates) -> List<ColorTrial> {
   ordered = Set.of(orders.map(order => order.pattern))
   var trials = List<ColorTrial>()
   for name, pattern in rates.patterns {
-    invariant trials.all_distinct(trial => trial.pattern)
     invariant every other: Text {
       (any trial in trials { trial.pattern == other })
         == (rates.patterns.has(other) and not _rest.has(other) and ordered.has(other))

@@ -40,14 +40,8 @@ pub fn plan(orders: [Order], kiln: Kiln) -> List<Load> {
   queue = orders.sorted_by(order => order.pattern)
   var loads = List<Load>(), loaded = 0
   while loaded < queue.size {
-    invariant 0 <= loaded <= queue.size
-    invariant every index, load in loads { load.is_paid_and_fits(index + 1, kiln) }
     invariant every tile: Position {
       places_for(loads, tile) == queue[..loaded].count(order => order.tile == tile)
-    }
-
-    invariant every load in loads {
-      every replica in load.replicas { orders.has(replica.order()) }
     }
 
     invariant every index, load in loads {
@@ -71,20 +65,11 @@ pub fn by_tile(loads: [Load]) -> Map<Position, Replica> {
 
   var found = Map<Position, Replica>()
   for index, load in loads {
-    invariant every tile: Position { found.has(tile) == (places_for(loads[..index], tile) > 0) }
-    invariant every tile, replica in found {
-      replica.tile == tile and any other in loads { other.replicas.has(replica) }
-    }
-
     for place, replica in load.replicas {
       invariant every tile: Position {
         found.has(tile)
           == (places_for(loads[..index], tile) > 0
             or load.replicas[..place].count(it => it.tile == tile) > 0)
-      }
-
-      invariant every tile, known in found {
-        known.tile == tile and any other in loads { other.replicas.has(known) }
       }
 
       found[replica.tile] = replica

@@ -49,13 +49,7 @@ pub fn Panel.damaged(self) -> List<Position> {
 
   var positions = List<Position>()
   for row, conditions in @rows {
-    invariant positions.all_distinct(position => position)
-    invariant every position: Position {
-      positions.has(position) == (position.row <= row and @at(position).needs_work())
-    }
-
     for column, condition in conditions {
-      invariant positions.all_distinct(position => position)
       invariant every position: Position {
         is_done = position.row <= row or (position.row == row + 1 and position.column <= column)
         positions.has(position) == (is_done and @at(position).needs_work())
