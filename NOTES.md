@@ -20,3 +20,21 @@ SPEC.md leaves these to the restorer. Each says what the program does until she 
 4. Every replica has a place in a paid kiln load, and no load holds more than my kiln does.
 5. Loose tiles that touch are lifted together, and each area pays for one setup.
 6. The quote adds up to the cent, with color trials and site minimums apart from the areas.
+
+## Other rules
+- A tile that's beyond repair gets only the `beyond_repair` steps, whatever its other marks. If it's
+  loose, it's still in its loose neighbors' area.
+- Retouching an original needs no color trial, and a trial takes no place in the kiln.
+- Patterns go into the kiln in the order of their names, and each one's replicas in reading order.
+- A load costs the same however full it is. Its replicas share that equally, and the first ones pay
+  the odd cents.
+- Areas are numbered in the reading order of their first tiles. Treatments and color trials are listed
+  in the order of the rates.
+- A treatment's minimum applies only if some tile gets it. The job's minimum is applied last, so color
+  trials and treatments' minimums count toward it.
+- A panel with no damage costs nothing, whatever the minimums.
+- Names have to match exactly, including case and accents. On a map, a pattern's name can't have a
+  space or a `#`.
+- A step that isn't among the treatments is refused, even if no tile needs it. So is an unknown or
+  repeated field in the rates, and a pattern on the map that the rates don't price.
+- No tax is added.
