@@ -31,8 +31,8 @@ fn run(options: Options) {
   her_rates = rates.parse(rates_text) catch e { fail Failure.bad_input("{options.rates}: {e}") }
   priced = quote.price(panel, her_rates) catch e { fail Failure.bad_input("{e}") }
 
-  output = report.text(panel, priced)
-  io.with_stdout(add => add(output)) catch e {
+  // Unlike the buffered ways to print, this fails on a closed pipe and doesn't end the program.
+  io.write_stdout(report.text(panel, priced)) catch e {
     fail Failure.write_failed("the output is incomplete: {e}")
   }
 }
@@ -43,6 +43,10 @@ fn report_error(exit_code: u8, message: Str) -> u8 {
 }
 
 fn main() -> u8 {
+  // Lost output always gives 3, and a run that gives 0 has written its quote.
+  claim if io.write_stdout failed _ { result == 3 }
+  claim if result == 0 and cli.report never called { io.write_stdout returned _ }
+
   options = cli.read<Options>("tilequote") catch e { return cli.report(e) }
   run(options) catch failure {
     return match failure {
