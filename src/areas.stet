@@ -9,6 +9,9 @@ pub data Area { method: Method, tiles: List<Position> }
 
 // How the tile at this position is worked on, or none if it needs no work.
 pub fn method_at(panel: Panel, position: Position) -> Method? {
+  claim (result is none) == not panel.at(position).needs_work()
+  claim (result == :lifted) == panel.at(position).is_loose()
+
   condition = panel.at(position)
   if condition.is_loose() { :lifted } else if condition.needs_work() { :in_place } else { none }
 }

@@ -20,6 +20,10 @@ pub type Condition =
 pub data Panel { rows: List<List<Condition>> }
 
 pub fn Condition.needs_work(self) -> Bool {
+  claim result
+    == (self is not :sound
+      | :repairable(Defects { is_cracked: false, has_lost_glaze: false, is_loose: false }))
+
   match self {
     :sound => false
     :repairable(defects) => defects.is_cracked or defects.has_lost_glaze or defects.is_loose
@@ -28,6 +32,8 @@ pub fn Condition.needs_work(self) -> Bool {
 }
 
 pub fn Condition.is_loose(self) -> Bool {
+  claim result == (self is :repairable(Defects { is_loose: true, .. }) | :beyond_repair(_, true))
+
   match self {
     :repairable(defects) => defects.is_loose
     :beyond_repair(_, is_loose) => is_loose
@@ -37,6 +43,8 @@ pub fn Condition.is_loose(self) -> Bool {
 
 // The wall around the panel counts as sound, since there's nothing to do there either.
 pub fn Panel.at(self, position: Position) -> Condition {
+  claim result == (@rows.get(position.row - 1)?.get(position.column - 1) else :sound)
+
   if not (1 <= position.row <= @rows.size) { return :sound }
   row = @rows[position.row - 1]
   if 1 <= position.column <= row.size { row[position.column - 1] } else { :sound }

@@ -51,9 +51,21 @@ pub fn parse(source: [u8]) -> Rates {
   json.decode_strict<Rates>(source) catch e { fail Problem { field: e.path, reason: "{e.reason}" } }
 }
 
+// The steps of each of a tile's defects in turn, so with repeats. Only claims use this.
+spec fn Steps.listed_for(self, condition: Condition) -> [Text] {
+  if condition is :gap(_) { return @gap }
+  if condition is :beyond_repair(_, _) { return @beyond_repair }
+  :repairable(defects) = condition else return []
+  (if defects.is_cracked { @crack } else { [] })
+    + (if defects.has_lost_glaze { @lost_glaze } else { [] })
+    + (if defects.is_loose { @loose } else { [] })
+}
+
 // Whether any of a tile's defects requires this treatment. A tile that's beyond repair is only
 // replaced, so its other defects require nothing.
 pub fn Steps.requires(self, condition: Condition, treatment: Text) -> Bool {
+  claim result == @listed_for(condition).has(treatment)
+
   match condition {
     :sound => false
     :repairable(defects) => (defects.is_cracked and @crack.has(treatment))
