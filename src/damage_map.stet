@@ -2,6 +2,7 @@
 //
 //     .  C   CG         # A comment runs to the end of its line.
 //     L  LG  M:camelia
+import ./map_meaning { is_tile, is_valid, row_stands_for, rows_in, stands_for, words_in }
 import ./panel { Condition, Defects, Panel }
 
 pub type Problem =
@@ -28,14 +29,26 @@ pub Problem is Shown {
 }
 
 pub fn parse(text: Str) -> Panel {
-  var rows = List<List<Condition>>()
-  for index, whole_line in text.lines() {
-    line = index + 1
-    (content, _) = whole_line.cut('#')
-    row = content.words().map(word => {
-      parse_tile(word) catch reason { fail Problem.bad_tile(line, word, reason) }
-    })
+  spec written = rows_in(text.lines())
 
+  // Just the valid maps are read, and each word gives the tile in its own row and column.
+  claim succeeds == is_valid(written)
+  claim if succeeds {
+    result.rows.size == written.size
+      and every index, row in result.rows { row_stands_for(written[index], row) }
+  }
+
+  var rows = List<List<Condition>>()
+  lines = text.lines()
+  for index, whole_line in lines {
+    spec done = rows_in(lines[..index])
+
+    invariant rows.size == done.size
+    invariant every at, row in rows { row_stands_for(done[at], row) }
+    invariant done.size == 0 or is_valid(done)
+
+    line = index + 1
+    row = parse_row(line, whole_line)
     if row.is_empty() { continue }
 
     // A tile that was skipped would shift the rest of its row, and give them the wrong neighbors.
@@ -50,7 +63,20 @@ pub fn parse(text: Str) -> Panel {
   Panel { rows }
 }
 
+fn parse_row(line: Int, text: Str) -> List<Condition> {
+  claim succeeds == every word in words_in(text) { is_tile(word) }
+  claim if succeeds { row_stands_for(words_in(text), result) }
+
+  (content, _) = text.cut('#')
+  content.words().map(word => {
+    parse_tile(word) catch reason { fail Problem.bad_tile(line, word, reason) }
+  })
+}
+
 fn parse_tile(word: Str) -> Condition {
+  claim succeeds == is_tile(word)
+  claim if succeeds { stands_for(word, result) }
+
   // Only the restorer's own mark gives up an original, or says that there's none.
   claim if succeeds and result is :beyond_repair(_, _) { word.cut(':').0.has('X') }
   claim if succeeds and result is :gap(_) { word.cut(':').0 == "M" }
