@@ -2,11 +2,14 @@
 //
 //     .  C   CG         # A comment runs to the end of its line.
 //     L  LG  M:camelia
-import ./map_meaning { is_tile, is_valid, row_stands_for, rows_in, stands_for, words_in }
+import ./map_meaning {
+  is_one_line, is_tile, is_valid, row_stands_for, rows_in, stands_for, words_in,
+}
 import ./panel { Condition, Defects, Panel }
 
 pub type Problem =
   | no_tiles
+  | bare_return(line: Int)
   | uneven_row(line: Int, found: Int, expected: Int)
   | bad_tile(line: Int, word: Text, reason: BadTile)
 
@@ -21,6 +24,7 @@ pub Problem is Shown {
   fn text(self) -> Text {
     match self {
       :no_tiles => "the map has no tiles"
+      :bare_return(line) => "line {line}: a line has to end with LF or CR LF, and not CR alone"
       :uneven_row(line, found, expected) =>
         "line {line}: this row has {found.with_noun("tile", "tiles")}, but the first has {expected}"
       :bad_tile(line, word, reason) => "line {line}: \"{word}\": {reason.message}"
@@ -32,7 +36,7 @@ pub fn parse(text: Str) -> Panel {
   spec written = rows_in(text.lines())
 
   // Just the valid maps are read, and each word gives the tile in its own row and column.
-  claim succeeds == is_valid(written)
+  claim succeeds == (is_valid(written) and every line in text.lines() { is_one_line(line) })
   claim if succeeds {
     result.rows.size == written.size
       and every index, row in result.rows { row_stands_for(written[index], row) }
@@ -48,6 +52,10 @@ pub fn parse(text: Str) -> Panel {
     invariant done.size == 0 or is_valid(done)
 
     line = index + 1
+
+    // Rows that end with CR alone would be read as one, or as part of a comment.
+    if whole_line.trim_end().has('\r') { fail Problem.bare_return(line) }
+
     row = parse_row(line, whole_line)
     if row.is_empty() { continue }
 

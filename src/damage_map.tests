@@ -19,6 +19,11 @@ test "comments, blank lines and a Windows editor's additions aren't rows" {
   expect parse("\u{feff}# North wall\r\n\r\n.\tG  # by the door\r\n  L .") == parse(". G\nL .")
 }
 
+test "rows that end with CR alone aren't run together, or lost in a comment" {
+  expect parse(each("C L\rL C\r", "C L # top\rL C\r")) fails :bare_return(1)
+  expect parse(each("C L\r", "C L\r\r\n")) == parse("C L")
+}
+
 test "letters in a pattern's name aren't marks" {
   expect parse("M:XL X:LM").rows == [[:gap("XL"), :beyond_repair("LM", false)]]
 }

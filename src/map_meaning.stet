@@ -9,6 +9,9 @@ pub spec fn rows_in(lines: [Str]) -> [[[u8]]] {
 
 pub spec fn words_in(line: [u8]) -> [[u8]] { line.cut('#').0.word_list() }
 
+// Whether there's only white space after any carriage return.
+pub spec fn is_one_line(line: [u8]) -> Bool { not line.trim_end().has('\r') }
+
 // The word at a position. The wall around the panel counts as sound.
 pub spec fn word_at(rows: [[[u8]]], tile: Position) -> [u8] {
   rows.get(tile.row - 1)?.get(tile.column - 1) else "."
