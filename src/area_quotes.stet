@@ -1,5 +1,6 @@
 // Prices each work area of a panel.
 import ./areas { Area, Method, is_whole_area }
+import ./ceiling
 import ./kiln { Replica }
 import ./money { Price }
 import ./panel { Panel, Position }
@@ -53,8 +54,14 @@ pub spec fn AreaQuote.has_own_replicas(self, replicas: Map<Position, Replica>) -
   }
 }
 
+pub spec fn are_within_ceiling(replicas: Map<Position, Replica>, rates: Rates) -> Bool {
+  every _, replica in replicas {
+    replica.price.units + replica.firing.units <= ceiling.for_replica(rates)
+  }
+}
+
 pub fn price_all(panel: Panel, rates: Rates, replicas: Map<Position, Replica>) -> List<AreaQuote> {
-  proved require rates.prices_every_step()
+  proved require rates.prices_every_step(), are_within_ceiling(replicas, rates)
   proved require every tile, replica in replicas {
     replica.tile == tile and panel.at(tile).needs_work()
   }
@@ -71,9 +78,14 @@ pub fn price_all(panel: Panel, rates: Rates, replicas: Map<Position, Replica>) -
     }
   }
 
+  spec most = panel.tile_count() * ceiling.for_tile(rates)
+  claim if succeeds { result.sum(area => area.total.units) <= most } else { most > Int.max_value() }
+
   found = areas.find(panel)
   var quoted = List<AreaQuote>()
   for index, area in found {
+    invariant quoted.sum(done => done.total.units)
+      <= found[..index].sum(done => done.tiles.size) * ceiling.for_tile(rates)
     invariant every tile: Position {
       replicas_charged(quoted, tile)
         == if replicas.has(tile) { quoted.sum(done => done.tiles.count_of(tile)) } else { 0 }
@@ -103,6 +115,7 @@ fn price_one(
   area: Area,
 ) -> AreaQuote {
   proved require every tile, replica in replicas { replica.tile == tile }
+  proved require area.tiles.size > 0, are_within_ceiling(replicas, rates)
   claim if succeeds { result.method == area.method and result.tiles == area.tiles }
   claim if succeeds {
     result.treatments == treatments.lines_for(panel, rates, area.tiles)
@@ -116,6 +129,9 @@ fn price_one(
     }
   }
 
+  spec most = area.tiles.size * ceiling.for_tile(rates)
+  claim if succeeds { result.total.units <= most } else { most > Int.max_value() }
+
   setup = match area.method {
     :lifted => rates.setup.lifted
     :in_place => rates.setup.in_place
@@ -123,6 +139,14 @@ fn price_one(
 
   lines = treatments.lines_for(panel, rates, area.tiles)
   own_replicas = replicas_among(area.tiles, replicas)
+  proof sum_bounds(
+    own_replicas,
+    it => it.price.units + it.firing.units,
+    0,
+    ceiling.for_replica(rates),
+  )
+  prove own_replicas.sum(it => it.price.units) + own_replicas.sum(it => it.firing.units)
+    <= area.tiles.size * ceiling.for_replica(rates)
   total = money.total([
     setup,
     money.total(lines.map(line => line.amount)),
@@ -142,6 +166,7 @@ fn price_one(
 
 fn replicas_among(tiles: [Position], replicas: Map<Position, Replica>) -> List<Replica> {
   proved require every tile, replica in replicas { replica.tile == tile }
+  claim result.size <= tiles.size
   claim every replica in result {
     tiles.has(replica.tile) and replicas.get(replica.tile) == replica
   }
@@ -157,4 +182,14 @@ fn replicas_among(tiles: [Position], replicas: Map<Position, Replica>) -> List<R
   }
 
   found
+}
+
+pub proof fn treatments_are_within_totals(quoted: [AreaQuote], rates: Rates) {
+  require every area in quoted { area.adds_up(rates) }
+  claim quoted.flat_map(area => area.treatments).sum(line => line.amount.units)
+    <= quoted.sum(area => area.total.units)
+
+  if quoted.size > 0 {
+    treatments_are_within_totals(quoted[..quoted.size - 1], rates)
+  }
 }

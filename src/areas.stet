@@ -47,6 +47,8 @@ pub fn find(panel: Panel) -> List<Area> {
       == if panel.at(position).needs_work() { 1 } else { 0 }
   }
 
+  claim result.sum(area => area.tiles.size) <= panel.tile_count()
+
   var areas = List<Area>(), placed = Set<Position>()
   damaged = panel.damaged()
   for index, start in damaged {
@@ -64,6 +66,7 @@ pub fn find(panel: Panel) -> List<Area> {
     areas.push(area)
   }
 
+  proof areas_fit(areas, damaged)
   areas
 }
 
@@ -84,6 +87,33 @@ proof fn area_is_new(panel: Panel, placed: Set<Position>, area: Area, count: Int
   claim every i in 0..count { not placed.has(area.tiles[i]) }
 
   if count > 0 { area_is_new(panel, placed, area, count - 1) }
+}
+
+// Areas that don't overlap have no more tiles than the list that they're taken from.
+proof fn areas_fit(areas: [Area], damaged: [Position]) {
+  require every tile: Position {
+    areas.sum(area => area.tiles.count_of(tile)) <= if damaged.has(tile) { 1 } else { 0 }
+  }
+
+  claim areas.sum(area => area.tiles.size) <= damaged.size
+
+  tiles = areas.flat_map(area => area.tiles)
+  tiles_add_up(areas)
+  prove every i in 0..tiles.size {
+    every j in 0..i { tiles[j] != tiles[i] }
+  }
+
+  pigeonhole(tiles, tile => tile, damaged)
+}
+
+proof fn tiles_add_up(areas: [Area]) {
+  spec tiles = areas.flat_map(area => area.tiles)
+  claim tiles.size == areas.sum(area => area.tiles.size)
+  claim every tile: Position {
+    tiles.count_of(tile) == areas.sum(area => area.tiles.count_of(tile))
+  }
+
+  if areas.size > 0 { tiles_add_up(areas[..areas.size - 1]) }
 }
 
 fn area_around(panel: Panel, start: Position) -> Area {

@@ -1,4 +1,5 @@
 // Charges for matching a pattern's colors, which is done once however many replicas it has.
+import ./ceiling
 import ./money { Price }
 import ./panel { Panel, Position }
 import ./rates { Rates }
@@ -30,6 +31,8 @@ pub fn for_orders(orders: [Order], rates: Rates) -> List<ColorTrial> {
       == (rates.patterns.has(name) and any order in orders { order.pattern == name })
   }
 
+  claim result.sum(trial => trial.price.units) <= ceiling.for_trials(rates)
+
   ordered = Set.of(orders.map(order => order.pattern))
   var trials = List<ColorTrial>()
   for name, pattern in rates.patterns {
@@ -44,4 +47,17 @@ pub fn for_orders(orders: [Order], rates: Rates) -> List<ColorTrial> {
   }
 
   trials
+}
+
+// The patterns that are ordered are the ones that she marked.
+pub proof fn orders_cover_patterns(orders: [Order], panel: Panel, rates: Rates) {
+  require every order in orders { order.is_as_marked(panel, rates) }
+  require every tile: Position {
+    if replicas.needs_replica(panel.at(tile)) { orders.count(order => order.tile == tile) > 0 }
+  }
+
+  claim every name: Text {
+    (rates.patterns.has(name) and any order in orders { order.pattern == name })
+      == any tile: Position { replicas.is_marked_for(panel.at(tile), name) }
+  }
 }

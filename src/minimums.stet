@@ -1,4 +1,5 @@
 // Tops up work that's too small to reach the restorer's site minimums.
+import ./ceiling
 import ./money { Price }
 import ./rates { Rates }
 import ./treatments { Line }
@@ -32,6 +33,11 @@ pub spec fn covers_shortfalls(minimums: [TreatmentMinimum], lines: [Line], rates
 
 pub fn for_treatments(lines: [Line], rates: Rates) -> List<TreatmentMinimum> {
   claim if succeeds { covers_shortfalls(result, lines, rates) }
+  claim if succeeds {
+    result.sum(it => it.top_up.amount.units) <= ceiling.for_minimums(rates)
+  }
+
+  claim if fails { lines.sum(line => line.amount.units) > Int.max_value() }
 
   var minimums = List<TreatmentMinimum>()
   for name, treatment in rates.treatments {

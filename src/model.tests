@@ -1,5 +1,5 @@
 // Compares whole quotes with a slow model, which works in cents from the marks on the map and calls
-// nothing of the library's. The claims allow a job to be refused, and these tests don't.
+// nothing of the library's.
 import random
 import ./damage_map
 import ./money { Euros, Price }

@@ -50,14 +50,20 @@ pub fn Panel.at(self, position: Position) -> Condition {
   if 1 <= position.column <= row.size { row[position.column - 1] } else { :sound }
 }
 
+pub spec fn Panel.tile_count(self) -> Int { @rows.sum(row => row.size) }
+
 // Lists the positions that need work, in reading order.
 pub fn Panel.damaged(self) -> List<Position> {
   claim every position: Position { result.has(position) == @at(position).needs_work() }
   claim result.all_distinct(position => position)
+  claim result.size <= @tile_count()
 
   var positions = List<Position>()
   for row, conditions in @rows {
+    invariant positions.size <= @rows[..row].sum(done => done.size)
+
     for column, condition in conditions {
+      invariant positions.size <= @rows[..row].sum(done => done.size) + column
       invariant every position: Position {
         is_done = position.row <= row or (position.row == row + 1 and position.column <= column)
         positions.has(position) == (is_done and @at(position).needs_work())

@@ -2,13 +2,14 @@
 import ./area_quotes {
   AreaQuote, charges_each_step_once, keeps_neighbors_together, replicas_charged,
 }
+import ./ceiling
 import ./color_trials { ColorTrial, has_one_for_each_pattern }
 import ./kiln { Load, places_for }
 import ./minimums { TopUp, TreatmentMinimum, covers_shortfalls }
-import ./money { Price }
+import ./money { Price, TooLarge }
 import ./panel { Panel, Position }
 import ./rates { Rates }
-import ./replicas { needs_replica }
+import ./replicas { needs_replica, prices_every_pattern }
 
 pub data Quote {
   areas: List<AreaQuote>,
@@ -67,6 +68,12 @@ spec fn Quote.adds_up(self, rates: Rates) -> Bool {
 }
 
 pub fn price(panel: Panel, rates: Rates) -> Quote {
+  // A job is refused if a step or a pattern has no price. Any other gets a quote, unless its rates
+  // are so high that it might not be possible to add up.
+  spec is_priced = rates.prices_every_step() and prices_every_pattern(panel, rates)
+  claim is_priced == (succeeds or fails TooLarge)
+  claim if is_priced and ceiling.for_job(panel, rates) <= Int.max_value() { succeeds }
+
   claim if succeeds { charges_each_step_once(result.areas, panel, rates) }
   claim if succeeds { keeps_neighbors_together(result.areas, panel) }
   claim if succeeds { result.replaces_only_as_marked(panel, rates) }
@@ -93,6 +100,8 @@ pub fn price(panel: Panel, rates: Rates) -> Quote {
     every replica in area.replicas { orders.has(replica.order()) }
   }
 
+  proof area_quotes.treatments_are_within_totals(areas, rates)
+  proof color_trials.orders_cover_patterns(orders, panel, rates)
   trials = color_trials.for_orders(orders, rates)
   treatment_minimums = minimums.for_treatments(areas.flat_map(area => area.treatments), rates)
   charged = money.total([

@@ -1,7 +1,7 @@
 // The restorer's treatments and rates, and the steps that each kind of damage requires.
 import json { Json }
 import ./money { Price }
-import ./panel { Condition }
+import ./panel { Condition, Defects }
 
 pub data Rates {
   treatments: Map<Text, Treatment>,  // A quote lists them in this order.
@@ -85,7 +85,16 @@ pub spec fn Rates.prices_every_step(self) -> Bool {
 // Returns a step that isn't among the treatments, and so couldn't be charged for.
 pub fn Rates.unpriced_step(self) -> Text? {
   claim if result is some(name) { not @treatments.has(name) }
-  claim if result is none { @prices_every_step() }
+  claim (result is none) == @prices_every_step()
+
+  // Each list is required by some tile.
+  prove every name in @steps.gap { @steps.requires(:gap(""), name) }
+  prove every name in @steps.beyond_repair { @steps.requires(:beyond_repair("", false), name) }
+  spec worst =
+    Condition.repairable(Defects { is_cracked: true, has_lost_glaze: true, is_loose: true })
+  prove every name in @steps.crack + @steps.lost_glaze + @steps.loose {
+    @steps.requires(worst, name)
+  }
 
   Steps { crack, lost_glaze, loose, beyond_repair, gap } = @steps
   (crack + lost_glaze + loose + beyond_repair + gap).first_where(name => not @treatments.has(name))

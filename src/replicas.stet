@@ -28,8 +28,15 @@ pub spec fn Order.is_as_marked(self, panel: Panel, rates: Rates) -> Bool {
     and (rates.patterns.get(@pattern) is some(pattern) and pattern.replica == @price)
 }
 
+pub spec fn prices_every_pattern(panel: Panel, rates: Rates) -> Bool {
+  every tile: Position, name: Text {
+    if is_marked_for(panel.at(tile), name) { rates.patterns.has(name) }
+  }
+}
+
 // Returns the orders in reading order.
 pub fn orders(panel: Panel, rates: Rates) -> List<Order> {
+  claim succeeds == prices_every_pattern(panel, rates)
   claim if succeeds {
     every order in result { order.is_as_marked(panel, rates) }
   }

@@ -1,4 +1,5 @@
 // Charges some tiles for the treatments that they require.
+import ./ceiling
 import ./money { Price }
 import ./panel { Panel, Position }
 import ./rates { Rates }
@@ -30,8 +31,18 @@ pub fn lines_for(panel: Panel, rates: Rates, tiles: [Position]) -> List<Line> {
     }
   }
 
+  spec most = tiles.size * ceiling.for_treatments(rates)
+  claim if succeeds {
+    result.sum(line => line.amount.units) <= most
+  } else {
+    most > Int.max_value()
+  }
+
   var lines = List<Line>()
   for name, treatment in rates.treatments {
+    spec left = _rest.entry_list().sum(entry => entry.value.per_tile.units)
+
+    invariant lines.sum(line => line.amount.units) + tiles.size * left <= most
     invariant every tile: Position, other: Text {
       is_done = rates.treatments.has(other) and not _rest.has(other)
       is_due = is_done and rates.steps.requires(panel.at(tile), other)

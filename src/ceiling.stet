@@ -1,0 +1,39 @@
+// The most that a job could cost, in cents. Claims use it to say when a quote can't be too large.
+import ./panel { Panel }
+import ./rates { Rates }
+
+// The cost if each tile had every setup, treatment and replica, and a kiln load to itself, and the
+// job had every color trial and every treatment's minimum.
+pub spec fn for_job(panel: Panel, rates: Rates) -> Int {
+  panel.tile_count() * for_tile(rates) + for_trials(rates) + for_minimums(rates)
+}
+
+pub spec fn for_tile(rates: Rates) -> Int {
+  claim result >= 0
+
+  rates.setup.lifted.units + rates.setup.in_place.units + for_treatments(rates) + for_replica(rates)
+}
+
+pub spec fn for_treatments(rates: Rates) -> Int {
+  claim result >= 0
+
+  rates.treatments.entry_list().sum(entry => entry.value.per_tile.units)
+}
+
+pub spec fn for_replica(rates: Rates) -> Int {
+  claim result >= 0
+
+  rates.patterns.entry_list().sum(entry => entry.value.replica.units) + rates.kiln.per_load.units
+}
+
+pub spec fn for_trials(rates: Rates) -> Int {
+  claim result >= 0
+
+  rates.patterns.entry_list().sum(entry => entry.value.color_trial.units)
+}
+
+pub spec fn for_minimums(rates: Rates) -> Int {
+  claim result >= 0
+
+  rates.treatments.entry_list().sum(entry => entry.value.site_minimum.units)
+}
