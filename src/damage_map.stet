@@ -33,6 +33,7 @@ pub Problem is Shown {
 }
 
 pub fn parse(text: Str) -> Panel {
+  claim never panics
   spec written = rows_in(text.lines())
 
   // Just the valid maps are read, and each word gives the tile in its own row and column.

@@ -73,6 +73,7 @@ pub fn price(panel: Panel, rates: Rates) -> Quote {
   spec is_priced = rates.prices_every_step() and prices_every_pattern(panel, rates)
   claim is_priced == (succeeds or fails TooLarge)
   claim if is_priced and ceiling.for_job(panel, rates) <= Int.max_value() { succeeds }
+  claim never panics
 
   claim if succeeds { charges_each_step_once(result.areas, panel, rates) }
   claim if succeeds { keeps_neighbors_together(result.areas, panel) }
