@@ -4,7 +4,7 @@ import ./ceiling
 import ./kiln { Replica }
 import ./money { Price }
 import ./panel { Panel, Position }
-import ./rates { Rates }
+import ./rates { Rates, follows_order }
 import ./treatments { Line, is_at_her_rate, times_charged }
 
 pub data AreaQuote {
@@ -48,6 +48,14 @@ pub spec fn AreaQuote.adds_up(self, rates: Rates) -> Bool {
         + @replicas.sum(replica => replica.firing.units)
 }
 
+// An area pays only for its own tiles, and lists its treatments in the order of the rates.
+pub spec fn AreaQuote.has_own_treatments(self, rates: Rates) -> Bool {
+  follows_order(@treatments.map(line => line.treatment), rates.treatments.keys())
+    and every line in @treatments {
+      line.tiles.size > 0 and every tile in line.tiles { @tiles.has(tile) }
+    }
+}
+
 pub spec fn AreaQuote.has_own_replicas(self, replicas: Map<Position, Replica>) -> Bool {
   every replica in @replicas {
     @tiles.has(replica.tile) and replicas.get(replica.tile) == replica
@@ -68,6 +76,10 @@ pub fn price_all(panel: Panel, rates: Rates, replicas: Map<Position, Replica>) -
 
   claim if succeeds { charges_each_step_once(result, panel, rates) }
   claim if succeeds { keeps_neighbors_together(result, panel) }
+  claim if succeeds {
+    every area in result { area.has_own_treatments(rates) }
+  }
+
   claim if succeeds {
     every area in result { area.adds_up(rates) and area.has_own_replicas(replicas) }
   }
@@ -121,6 +133,7 @@ fn price_one(
     result.treatments == treatments.lines_for(panel, rates, area.tiles)
   }
 
+  claim if succeeds { result.has_own_treatments(rates) }
   claim if succeeds { result.adds_up(rates) and result.has_own_replicas(replicas) }
   claim if succeeds {
     every tile: Position {

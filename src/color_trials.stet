@@ -2,7 +2,7 @@
 import ./ceiling
 import ./money { Price }
 import ./panel { Panel, Position }
-import ./rates { Rates }
+import ./rates { Rates, follows_order }
 import ./replicas { Order }
 
 pub data ColorTrial { pattern: Text, price: Price }
@@ -31,11 +31,14 @@ pub fn for_orders(orders: [Order], rates: Rates) -> List<ColorTrial> {
       == (rates.patterns.has(name) and any order in orders { order.pattern == name })
   }
 
+  claim follows_order(result.map(trial => trial.pattern), rates.patterns.keys())
   claim result.sum(trial => trial.price.units) <= ceiling.for_trials(rates)
 
   ordered = Set.of(orders.map(order => order.pattern))
   var trials = List<ColorTrial>()
   for name, pattern in rates.patterns {
+    invariant trials.map(trial => trial.pattern) + _rest.keys().filter(key => ordered.has(key))
+      == rates.patterns.keys().filter(key => ordered.has(key))
     invariant every other: Text {
       (any trial in trials { trial.pattern == other })
         == (rates.patterns.has(other) and not _rest.has(other) and ordered.has(other))

@@ -1,7 +1,7 @@
 // Tops up work that's too small to reach the restorer's site minimums.
 import ./ceiling
 import ./money { Price }
-import ./rates { Rates }
+import ./rates { Rates, follows_order }
 import ./treatments { Line }
 
 // What has to be added to a charge so that it reaches its minimum.
@@ -31,16 +31,41 @@ pub spec fn covers_shortfalls(minimums: [TreatmentMinimum], lines: [Line], rates
   }
 }
 
+// A top-up shows her minimum and what was charged, and is the difference between them.
+pub spec fn TopUp.raises(self, charged: Int, minimum: Price) -> Bool {
+  @minimum == minimum
+    and @charged.units == charged
+    and @amount > 0
+    and @amount.units == minimum.units - charged
+}
+
+pub spec fn TreatmentMinimum.shows_its_working(self, lines: [Line], rates: Rates) -> Bool {
+  used = lines.filter(line => line.treatment == @treatment)
+  rates.treatments.get(@treatment) is some(treatment)
+    and @top_up.raises(used.sum(line => line.amount.units), treatment.site_minimum)
+}
+
 pub fn for_treatments(lines: [Line], rates: Rates) -> List<TreatmentMinimum> {
   claim if succeeds { covers_shortfalls(result, lines, rates) }
   claim if succeeds {
     result.sum(it => it.top_up.amount.units) <= ceiling.for_minimums(rates)
   }
 
+  claim if succeeds {
+    every minimum in result { minimum.shows_its_working(lines, rates) }
+  }
+
+  claim if succeeds {
+    follows_order(result.map(it => it.treatment), rates.treatments.keys())
+  }
+
   claim if fails { lines.sum(line => line.amount.units) > Int.max_value() }
 
   var minimums = List<TreatmentMinimum>()
   for name, treatment in rates.treatments {
+    invariant minimums.map(it => it.treatment)
+        + _rest.keys().filter(key => shortfall(lines, rates, key) > 0)
+      == rates.treatments.keys().filter(key => shortfall(lines, rates, key) > 0)
     invariant every other: Text {
       minimums.sum(it => if it.treatment == other { it.top_up.amount.units } else { 0 })
         == if _rest.has(other) { 0 } else { shortfall(lines, rates, other) }

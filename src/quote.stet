@@ -8,7 +8,7 @@ import ./kiln { Load, places_for }
 import ./minimums { TopUp, TreatmentMinimum, covers_shortfalls }
 import ./money { Price, TooLarge }
 import ./panel { Panel, Position }
-import ./rates { Rates }
+import ./rates { Rates, follows_order }
 import ./replicas { needs_replica, prices_every_pattern }
 
 pub data Quote {
@@ -67,6 +67,23 @@ spec fn Quote.adds_up(self, rates: Rates) -> Bool {
     and @total.units == if @areas.size == 0 { parts } else { max(parts, rates.site_minimum.units) }
 }
 
+// Color trials and treatments' minimums are in the order of the rates.
+spec fn Quote.is_in_her_order(self, rates: Rates) -> Bool {
+  follows_order(@color_trials.map(trial => trial.pattern), rates.patterns.keys())
+    and follows_order(@treatment_minimums.map(it => it.treatment), rates.treatments.keys())
+}
+
+// Each minimum says truly what her minimum is, and what was charged toward it.
+spec fn Quote.explains_minimums(self, rates: Rates) -> Bool {
+  lines = @areas.flat_map(area => area.treatments)
+  (every minimum in @treatment_minimums { minimum.shows_its_working(lines, rates) })
+    and if @job_minimum is some(top_up) {
+      top_up.raises(@total.units - top_up.amount.units, rates.site_minimum)
+    } else {
+      true
+    }
+}
+
 pub fn price(panel: Panel, rates: Rates) -> Quote {
   // A job is refused if a step or a pattern has no price. Any other gets a quote, unless its rates
   // are so high that it might not be possible to add up.
@@ -89,6 +106,12 @@ pub fn price(panel: Panel, rates: Rates) -> Quote {
   }
 
   claim if succeeds { result.adds_up(rates) }
+  claim if succeeds {
+    every area in result.areas { area.has_own_treatments(rates) }
+  }
+
+  claim if succeeds { result.is_in_her_order(rates) }
+  claim if succeeds { result.explains_minimums(rates) }
 
   if rates.unpriced_step() is some(name) { fail UnpricedStep { name } }
 

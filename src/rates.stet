@@ -76,6 +76,11 @@ pub fn Steps.requires(self, condition: Condition, treatment: Text) -> Bool {
   }
 }
 
+// Whether these names are some of the keys, in the same order.
+pub spec fn follows_order(names: [Text], keys: [Text]) -> Bool {
+  names == keys.filter(key => names.has(key))
+}
+
 pub spec fn Rates.prices_every_step(self) -> Bool {
   every condition: Condition, name: Text {
     if @steps.requires(condition, name) { @treatments.has(name) }

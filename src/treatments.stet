@@ -2,7 +2,7 @@
 import ./ceiling
 import ./money { Price }
 import ./panel { Panel, Position }
-import ./rates { Rates }
+import ./rates { Rates, follows_order }
 
 // One treatment, and the tiles of an area that get it.
 pub data Line { treatment: Text, tiles: List<Position>, per_tile: Price, amount: Price }
@@ -15,6 +15,10 @@ pub spec fn is_at_her_rate(line: Line, rates: Rates) -> Bool {
   rates.treatments.get(line.treatment) is some(treatment)
     and line.per_tile == treatment.per_tile
     and line.amount.units == treatment.per_tile.units * line.tiles.size
+}
+
+spec fn is_needed(panel: Panel, rates: Rates, tiles: [Position], name: Text) -> Bool {
+  tiles.filter(tile => rates.steps.requires(panel.at(tile), name)).size > 0
 }
 
 // Going through the treatments, and not the defects, is what keeps a step that two defects share
@@ -31,6 +35,16 @@ pub fn lines_for(panel: Panel, rates: Rates, tiles: [Position]) -> List<Line> {
     }
   }
 
+  claim if succeeds {
+    follows_order(result.map(line => line.treatment), rates.treatments.keys())
+  }
+
+  claim if succeeds {
+    every line in result {
+      line.tiles.size > 0 and every tile in line.tiles { tiles.has(tile) }
+    }
+  }
+
   spec most = tiles.size * ceiling.for_treatments(rates)
   claim if succeeds {
     result.sum(line => line.amount.units) <= most
@@ -40,6 +54,10 @@ pub fn lines_for(panel: Panel, rates: Rates, tiles: [Position]) -> List<Line> {
 
   var lines = List<Line>()
   for name, treatment in rates.treatments {
+    invariant lines.map(line => line.treatment)
+        + _rest.keys().filter(key => is_needed(panel, rates, tiles, key))
+      == rates.treatments.keys().filter(key => is_needed(panel, rates, tiles, key))
+
     spec left = _rest.entry_list().sum(entry => entry.value.per_tile.units)
 
     invariant lines.sum(line => line.amount.units) + tiles.size * left <= most
