@@ -1,5 +1,5 @@
 // Prices each work area of a panel.
-import ./areas { Area, Method, is_whole_area }
+import ./areas { Area, Method, is_whole_area, starts_at_first }
 import ./ceiling
 import ./kiln { Replica }
 import ./money { Price }
@@ -30,6 +30,14 @@ pub spec fn keeps_neighbors_together(quoted: [AreaQuote], panel: Panel) -> Bool 
     and every tile: Position {
       quoted.sum(area => area.tiles.count_of(tile))
         == if panel.at(tile).needs_work() { 1 } else { 0 }
+    }
+}
+
+// Areas are numbered in the reading order of their first tiles.
+pub spec fn are_in_reading_order(quoted: [AreaQuote]) -> Bool {
+  (every area in quoted { area.tiles.size > 0 and starts_at_first(area.tiles) })
+    and every j in 0..quoted.size {
+      every i in 0..j { quoted[i].tiles[0].comes_before(quoted[j].tiles[0]) }
     }
 }
 
@@ -76,6 +84,7 @@ pub fn price_all(panel: Panel, rates: Rates, replicas: Map<Position, Replica>) -
 
   claim if succeeds { charges_each_step_once(result, panel, rates) }
   claim if succeeds { keeps_neighbors_together(result, panel) }
+  claim if succeeds { are_in_reading_order(result) }
   claim if succeeds {
     every area in result { area.has_own_treatments(rates) }
   }
@@ -96,6 +105,7 @@ pub fn price_all(panel: Panel, rates: Rates, replicas: Map<Position, Replica>) -
   found = areas.find(panel)
   var quoted = List<AreaQuote>()
   for index, area in found {
+    invariant quoted.size == index and every at, done in quoted { done.tiles == found[at].tiles }
     invariant quoted.sum(done => done.total.units)
       <= found[..index].sum(done => done.tiles.size) * ceiling.for_tile(rates)
     invariant every tile: Position {

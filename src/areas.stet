@@ -37,6 +37,11 @@ pub spec fn is_whole_area(panel: Panel, method: Method, tiles: [Position]) -> Bo
     }
 }
 
+// Whether no tile comes before the first one, in reading order.
+pub spec fn starts_at_first(tiles: [Position]) -> Bool {
+  every tile in tiles { not tile.comes_before(tiles[0]) }
+}
+
 // Returns the areas in the reading order of their first tiles.
 pub fn find(panel: Panel) -> List<Area> {
   claim every area in result { is_whole_area(panel, area.method, area.tiles) }
@@ -47,6 +52,11 @@ pub fn find(panel: Panel) -> List<Area> {
       == if panel.at(position).needs_work() { 1 } else { 0 }
   }
 
+  claim every j in 0..result.size {
+    every i in 0..j { result[i].tiles[0].comes_before(result[j].tiles[0]) }
+  }
+
+  claim every area in result { starts_at_first(area.tiles) }
   claim result.sum(area => area.tiles.size) <= panel.tile_count()
 
   var areas = List<Area>(), placed = Set<Position>()
@@ -54,6 +64,7 @@ pub fn find(panel: Panel) -> List<Area> {
   for index, start in damaged {
     invariant every earlier in damaged[..index] { placed.has(earlier) }
     invariant every tile in placed { panel.at(tile).needs_work() }
+    invariant every area in areas { area.tiles.size > 0 and damaged[..index].has(area.tiles[0]) }
     invariant splits_no_area(panel, placed)
     invariant every position: Position {
       areas.sum(area => area.tiles.count_of(position)) == if placed.has(position) { 1 } else { 0 }
@@ -62,6 +73,8 @@ pub fn find(panel: Panel) -> List<Area> {
     if placed.has(start) { continue }
     area = area_around(panel, start)
     proof area_is_new(panel, placed, area, area.tiles.size)
+    prove every tile in area.tiles { damaged[index..].has(tile) }
+    prove starts_at_first(area.tiles)
     placed.extend(area.tiles)
     areas.push(area)
   }

@@ -23,6 +23,14 @@ pub spec fn Load.is_paid_and_fits(self, number: Int, kiln: Kiln) -> Bool {
     and every replica in @replicas { replica.load == number }
 }
 
+// Whether each replica's share is less than a cent from an equal one.
+pub spec fn Load.is_shared_evenly(self) -> Bool {
+  every replica in @replicas {
+    replica.firing.units * @replicas.size > @price.units - @replicas.size
+      and replica.firing.units * @replicas.size < @price.units + @replicas.size
+  }
+}
+
 // Loads the kiln a pattern at a time, so that tiles which have to match are mostly fired together.
 pub fn plan(orders: [Order], kiln: Kiln) -> List<Load> {
   claim every index, load in result { load.is_paid_and_fits(index + 1, kiln) }
@@ -33,6 +41,8 @@ pub fn plan(orders: [Order], kiln: Kiln) -> List<Load> {
   claim every load in result {
     every replica in load.replicas { orders.has(replica.order()) }
   }
+
+  claim every load in result { load.is_shared_evenly() }
 
   // No firing is wasted.
   claim every index in 0..result.size - 1 { result[index].replicas.size == kiln.capacity }
@@ -82,6 +92,7 @@ pub fn by_tile(loads: [Load]) -> Map<Position, Replica> {
 fn fill(number: Int, batch: [Order], kiln: Kiln) -> Load {
   require 1 <= batch.size <= kiln.capacity
   claim result.is_paid_and_fits(number, kiln)
+  claim result.is_shared_evenly()
   claim result.replicas.size == batch.size
   claim every index, order in batch { result.replicas[index].order() == order }
   claim every tile: Position {

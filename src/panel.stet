@@ -7,6 +7,10 @@ pub Position is Shown {
   fn text(self) -> Text { "r{@row}c{@column}" }
 }
 
+pub spec fn Position.comes_before(self, other: Position) -> Bool {
+  @row < other.row or (@row == other.row and @column < other.column)
+}
+
 // What's wrong with an original that can be saved.
 pub data Defects { is_cracked: Bool = false, has_lost_glaze: Bool = false, is_loose: Bool = false }
 
@@ -56,6 +60,10 @@ pub spec fn Panel.tile_count(self) -> Int { @rows.sum(row => row.size) }
 pub fn Panel.damaged(self) -> List<Position> {
   claim every position: Position { result.has(position) == @at(position).needs_work() }
   claim result.all_distinct(position => position)
+  claim every j in 0..result.size {
+    every i in 0..j { result[i].comes_before(result[j]) }
+  }
+
   claim result.size <= @tile_count()
 
   var positions = List<Position>()

@@ -1,6 +1,7 @@
 // Prices the restoration of a panel. This is the library's entry point.
 import ./area_quotes {
-  AreaQuote, charges_each_step_once, keeps_neighbors_together, replicas_charged,
+  AreaQuote, are_in_reading_order, charges_each_step_once, keeps_neighbors_together,
+  replicas_charged,
 }
 import ./ceiling
 import ./color_trials { ColorTrial, has_one_for_each_pattern }
@@ -108,6 +109,11 @@ pub fn price(panel: Panel, rates: Rates) -> Quote {
   claim if succeeds { result.adds_up(rates) }
   claim if succeeds {
     every area in result.areas { area.has_own_treatments(rates) }
+  }
+
+  claim if succeeds { are_in_reading_order(result.areas) }
+  claim if succeeds {
+    every load in result.kiln_loads { load.is_shared_evenly() }
   }
 
   claim if succeeds { result.is_in_her_order(rates) }
