@@ -1,4 +1,6 @@
 import ./damage_map
+import ./jobs { random_job }
+import ./quote
 import ./replicas { UnpricedPattern }
 import ./samples { sample_rates }
 
@@ -30,6 +32,15 @@ test "patterns are loaded in turn, and share a load where they meet" {
 test "the first replicas in a load pay its odd cents" {
   expect loads_for("M:barra ".repeat(4)).flat_map(load => load.replicas.map(it => it.firing))
     == [23.34, 23.33, 23.33, 70]
+}
+
+test "many patterns are loaded by name and in reading order, with the odd cents first" (seed: u64) {
+  job = random_job(seed)
+  loads = quote.price(damage_map.parse(job.map), job.rates).kiln_loads
+  expect loads
+    .flat_map(load => load.replicas.map(it => (it.pattern, it.tile.row, it.tile.column)))
+    .is_sorted()
+  expect loads.all(load => load.replicas.map(it => it.firing).reversed().is_sorted())
 }
 
 test "a kiln may be larger than any panel" {

@@ -1,4 +1,4 @@
-import ./panel { Defects }
+import ./jobs { random_job }
 import ./samples { rates_json, sample_rates }
 
 fn required(condition: Condition) -> List<Text> {
@@ -32,6 +32,14 @@ test "a step with no rate is found" {
   expect rates.unpriced_step() is none
   rates.steps.gap.push("grout")
   expect rates.unpriced_step() == "grout"
+}
+
+test "long lists of rates are read as they're written, in their order" (seed: u64) {
+  job = random_job(seed)
+  rates = parse(job.rates_json)
+  expect rates == job.rates
+  expect rates.treatments.keys() == job.rates.treatments.keys()
+  expect rates.patterns.keys() == job.rates.patterns.keys()
 }
 
 test "rates that can't be right are refused" {
