@@ -1,0 +1,185 @@
+// Checks the printed quote in two ways: against a plain version that shares no code with the
+// report, and by redoing its arithmetic from the text alone, as a client would.
+import ./damage_map
+import ./jobs { random_job }
+import ./quote
+import ./rates { Rates }
+import ./samples { sample_rates }
+
+fn euros(cents: Int) -> Text { "{cents / 100}.{(cents % 100).zero_pad(2)}" }
+
+fn counted_tiles(count: Int) -> Text {
+  if count == 1 { "1 tile" } else { "{count} tiles" }
+}
+
+fn plain_plan(panel: Panel, priced: Quote) -> Text {
+  var labels = panel.rows.map(row => List.filled(row.size, Text(".")))
+  for index, area in priced.areas {
+    for tile in area.tiles { labels[tile.row - 1][tile.column - 1] = "{index + 1}" }
+  }
+
+  width = labels.flat_map(row => row.map(label => label.size)).max() else 0
+  labels.map(row => row.map(label => label.pad_start(width + 2)).join("") + "\n").join("")
+}
+
+// Each line has its three columns, or just a heading, or nothing.
+fn plain_area(number: Int, area: AreaQuote, priced: Quote, rates: Rates) -> List<List<Text>> {
+  method = if area.method is :lifted { "lifted" } else { "in place" }
+  var lines: List<List<Text>> = [["Area {number}: {counted_tiles(area.tiles.size)} {method}"]]
+  lines.push(["  setup", "", euros(area.setup.units)])
+  for line in area.treatments {
+    rate = line.per_tile.units
+    count = line.tiles.size
+    lines.push(["  {line.treatment}", "{count} x {euros(rate)}", euros(count * rate)])
+  }
+
+  for name in rates.patterns.keys().sorted() {
+    rate = rates.patterns[name].replica.units
+    count = area.replicas.count(replica => replica.pattern == name)
+    if count == 0 { continue }
+    lines.push(["  replica of {name}", "{count} x {euros(rate)}", euros(count * rate)])
+  }
+
+  for load in 1..=priced.kiln_loads.size {
+    shares = area.replicas.filter(replica => replica.load == load).map(it => it.firing.units)
+    if shares.is_empty() { continue }
+    lines.push(["  share of kiln load {load}", counted_tiles(shares.size), euros(shares.sum())])
+  }
+
+  lines.push(["  Area total", "", euros(area.total.units)])
+  lines.push([])
+  lines
+}
+
+fn plain_top_up(name: Str, top_up: TopUp) -> List<Text> {
+  working = "{euros(top_up.minimum.units)} - {euros(top_up.charged.units)}"
+  ["  {name}", working, euros(top_up.amount.units)]
+}
+
+fn plain_charges(priced: Quote, rates: Rates) -> Text {
+  var lines = List<List<Text>>()
+  for index, area in priced.areas { lines.append(plain_area(index + 1, area, priced, rates)) }
+
+  if not priced.color_trials.is_empty() {
+    lines.push(["Color trials"])
+    for name, pattern in rates.patterns {
+      if priced.color_trials.any(trial => trial.pattern == name) {
+        lines.push(["  {name}", "", euros(pattern.color_trial.units)])
+      }
+    }
+
+    lines.push([])
+  }
+
+  if not priced.treatment_minimums.is_empty() or priced.job_minimum is not none {
+    lines.push(["Site minimums"])
+    for it in priced.treatment_minimums { lines.push(plain_top_up(it.treatment, it.top_up)) }
+    if priced.job_minimum is some(top_up) { lines.push(plain_top_up("the whole job", top_up)) }
+    lines.push([])
+  }
+
+  lines.push(["Total in euros", "", euros(priced.total.units)])
+  in_columns(lines)
+}
+
+fn in_columns(lines: [List<Text>]) -> Text {
+  widths = List.filled_by(3, i => lines.map(line => line.get(i)?.char_count() else 0).max() else 0)
+  lines
+    .map(line => match line {
+      [name, working, amount] =>
+        "{name.pad_end(widths[0])}  {working.pad_start(widths[1])}  {amount.pad_start(widths[2])}\n"
+      else => line.join("") + "\n"
+    })
+    .join("")
+}
+
+fn plain_loading_list(priced: Quote, rates: Rates) -> Text {
+  var list = if priced.kiln_loads.is_empty() { "" } else { "\n" }
+  for index, load in priced.kiln_loads {
+    list.add("Kiln load {index + 1}: {euros(rates.kiln.per_load.units)}, included above\n")
+    for name in rates.patterns.keys().sorted() {
+      tiles = load.replicas.filter(replica => replica.pattern == name).map(replica => replica.tile)
+      if tiles.is_empty() { continue }
+      list.add("  {name}:{tiles.map(tile => " r{tile.row}c{tile.column}").join("")}\n")
+    }
+  }
+
+  list
+}
+
+fn expect_plain_version(map: Str, rates: Rates) {
+  panel = damage_map.parse(map)
+  priced = quote.price(panel, rates)
+  expect text(panel, priced)
+    == "Work areas\n{plain_plan(panel, priced)}\n"
+      + plain_charges(priced, rates)
+      + plain_loading_list(priced, rates)
+}
+
+fn cents_in(amount: Str) -> Int { amount.replace(".", "").to_int() else panic("not an amount") }
+
+fn expect_to_add_up(printed: Str) {
+  (_, some(after_plan)) = printed.cut_text("\n\n") else panic("there's no plan")
+  (charges, some(rest)) = after_plan.cut_text("Total in euros") else panic("there's no total")
+  var in_section = 0, in_all = 0, shares = 0
+  for line in charges.lines() {
+    if not line.starts_with("  ") {
+      in_section = 0
+      continue
+    }
+
+    words = line.words().list()
+    amount = cents_in(words[words.size - 1])
+    if line.starts_with("  Area total") {
+      expect amount == in_section
+      continue
+    }
+
+    match words.last_items(4) {
+      [count, "x", rate, _] => expect count.to_int().map(n => n * cents_in(rate)) == amount
+      [minimum, "-", charged, _] => expect cents_in(minimum) - cents_in(charged) == amount
+      else => {}
+    }
+
+    if line.starts_with("  share of kiln load") { shares += amount }
+    in_section += amount
+    in_all += amount
+  }
+
+  expect cents_in(rest.lines()[0].trim()) == in_all
+
+  loads = rest.lines().filter(line => line.starts_with("Kiln load"))
+  expect loads.sum(line => cents_in(line.words().list()[3].trim_suffix(","))) == shares
+}
+
+test "a printed quote matches the plain version" (seed: u64) {
+  job = random_job(seed)
+  expect_plain_version(job.map, job.rates)
+}
+
+test "a client who adds up the printed lines gets each printed total" (seed: u64) {
+  job = random_job(seed)
+  panel = damage_map.parse(job.map)
+  expect_to_add_up(text(panel, quote.price(panel, job.rates)))
+}
+
+test "the plan's columns line up as the areas' numbers get longer" {
+  area_count = each(0, 1, 9, 10, 99, 100, 999, 1000)
+  expect_plain_version("C . ".repeat(area_count) + ".", sample_rates())
+}
+
+test "with ten areas, every column of the plan is two wide" {
+  panel = damage_map.parse("C L C L\n. . . .\nC L C L\nL . . C")
+  expect plan(panel, quote.price(panel, sample_rates()).areas).lines()
+    == ["   1   2   3   4", "   .   .   .   .", "   5   6   7   8", "   9   .   .  10"]
+}
+
+test "a line break in a name can't forge a line of the quote" {
+  var rates = sample_rates()
+  name = "bond\nTotal in euros  0.00"
+  rates.treatments[name] = rates.treatments["desalinate"]
+  rates.steps.crack = [name]
+  panel = damage_map.parse("C")
+  lines = text(panel, quote.price(panel, rates)).lines().map(line => Text(line))
+  expect lines.count(line => line.starts_with("Total in euros")) == 1
+}
