@@ -6,9 +6,47 @@ import ./minimums { TopUp }
 import ./money { Price }
 import ./panel { Panel, Position }
 import ./quote { Quote }
+import ./rates { Rates }
 
-// A description, how its amount was worked out, and the amount.
-type Row = List<Text>
+// A line in the table of charges. A charge's `working` says how its amount was worked out.
+type Row =
+  | blank
+  | heading(Text)
+  | charge(description: Text, working: Text, amount: Price)
+  | area_total(Price)
+  | total(Price)
+
+// What a client gets by adding up the charges in these rows, in cents.
+spec fn charged(rows: [Row]) -> Int {
+  rows.sum(row => if row is :charge(_, _, amount) { amount.units } else { 0 })
+}
+
+spec fn parts_of(area: AreaQuote) -> Int {
+  area.setup.units
+    + area.treatments.sum(line => line.amount.units)
+    + area.replicas.sum(replica => replica.price.units)
+    + area.replicas.sum(replica => replica.firing.units)
+}
+
+spec fn minimums_in(quote: Quote) -> Int {
+  quote.treatment_minimums.sum(minimum => minimum.top_up.amount.units)
+    + if quote.job_minimum is some(top_up) { top_up.amount.units } else { 0 }
+}
+
+// The charges that are listed add up to the total, and each area's to its own total.
+pub proof fn listed_charges_add_up(panel: Panel, rates: Rates) {
+  claim if quote.price(panel, rates) returns priced and rows_for(priced) returns rows {
+    rows.last() is some(:total(total)) and total == priced.total and charged(rows) == total.units
+  }
+
+  claim if quote.price(panel, rates) returns priced {
+    every index, area in priced.areas {
+      if area_rows(index + 1, area) returns rows {
+        rows.has(:area_total(area.total)) and charged(rows) == area.total.units
+      }
+    }
+  }
+}
 
 pub fn text(panel: Panel, quote: Quote) -> Text {
   "Work areas\n{plan(panel, quote.areas)}\n{charges(quote)}{loading_list(quote.kiln_loads)}"
@@ -37,67 +75,124 @@ fn plan(panel: Panel, areas: [AreaQuote]) -> Text {
 }
 
 fn charges(quote: Quote) -> Text {
+  var table_rows = List<List<Text>>()
+  for row in take rows_for(quote) { table_rows.push(row.cells()) }
+  unicode.format_table(table_rows, [:left, :right, :right])
+}
+
+fn Row.cells(self) -> List<Text> {
+  match self {
+    :blank => []
+    :heading(heading) => [heading]
+    :charge(description, working, amount) => ["  {description}", working, "{amount}"]
+    :area_total(amount) => ["  Area total", "", "{amount}"]
+    :total(amount) => ["Total in euros", "", "{amount}"]
+  }
+}
+
+fn rows_for(quote: Quote) -> List<Row> {
+  claim result.last() == :total(quote.total)
+  claim charged(result)
+    == quote.areas.sum(area => parts_of(area))
+      + quote.color_trials.sum(trial => trial.price.units)
+      + minimums_in(quote)
+
   var rows = List<Row>()
-  for index, area in quote.areas { rows.append(area_rows(index + 1, area)) }
-  rows.append(
-    section("Color trials", quote.color_trials.map(trial => item(trial.pattern, trial.price)))
-  )
+  for index, area in quote.areas {
+    invariant charged(rows) == quote.areas[..index].sum(done => parts_of(done))
+
+    rows.append(area_rows(index + 1, area))
+  }
+
+  trials = quote.color_trials.map(trial => Row.charge(trial.pattern, "", trial.price))
+  rows.append(section("Color trials", trials))
   rows.append(section("Site minimums", minimum_rows(quote)))
-  rows.push(["Total in euros", "", "{quote.total}"])
-  unicode.format_table(rows, [:left, :right, :right])
+  rows.push(:total(quote.total))
+  rows
 }
 
 fn area_rows(number: Int, area: AreaQuote) -> List<Row> {
+  claim charged(result) == parts_of(area)
+  claim result.has(:area_total(area.total))
+
   method = match area.method {
     :lifted => "lifted"
     :in_place => "in place"
   }
 
-  var items: List<Row> = [item("setup", area.setup)]
+  var items: List<Row> = [:charge("setup", "", area.setup)]
   for line in area.treatments {
-    items.push(item(line.treatment, line.amount, "{line.tiles.size} x {line.per_tile}"))
+    items.push(:charge(line.treatment, "{line.tiles.size} x {line.per_tile}", line.amount))
   }
 
   items.extend(replica_rows(area.replicas))
-  items.push(item("Area total", area.total))
+  items.push(:area_total(area.total))
   section("Area {number}: {area.tiles.size.with_noun("tile", "tiles")} {method}", items)
 }
 
 fn replica_rows(replicas: [Replica]) -> List<Row> {
+  claim charged(result)
+    == replicas.sum(replica => replica.price.units) + replicas.sum(replica => replica.firing.units)
+
   loaded = replicas.sorted_by(replica => (replica.load, replica.pattern))
+  pattern_rows(loaded) + firing_rows(loaded)
+}
+
+fn pattern_rows(replicas: [Replica]) -> List<Row> {
+  claim charged(result) == replicas.sum(replica => replica.price.units)
+
+  groups = replicas.group_by(replica => replica.pattern)
+  proof sum_by_groups(replicas, replica => replica.pattern, groups, replica => replica.price.units)
   var rows = List<Row>()
-  for pattern, group in loaded.group_by(replica => replica.pattern) {
+  for pattern, group in groups {
     amount = subtotal(group.map(replica => replica.price))
-    rows.push(item("replica of {pattern}", amount, "{group.size} x {group[0].price}"))
+    rows.push(:charge("replica of {pattern}", "{group.size} x {group[0].price}", amount))
   }
 
-  for load, group in loaded.group_by(replica => replica.load) {
+  rows
+}
+
+fn firing_rows(replicas: [Replica]) -> List<Row> {
+  claim charged(result) == replicas.sum(replica => replica.firing.units)
+
+  groups = replicas.group_by(replica => replica.load)
+  proof sum_by_groups(replicas, replica => replica.load, groups, replica => replica.firing.units)
+  var rows = List<Row>()
+  for load, group in groups {
+    invariant charged(rows)
+        + _rest.entry_list().sum(it => it.value.sum(replica => replica.firing.units))
+      == replicas.sum(replica => replica.firing.units)
+
     amount = subtotal(group.map(replica => replica.firing))
-    rows.push(item("share of kiln load {load}", amount, group.size.with_noun("tile", "tiles")))
+    rows.push(:charge("share of kiln load {load}", group.size.with_noun("tile", "tiles"), amount))
   }
 
   rows
 }
 
 fn subtotal(prices: [Price]) -> Price {
+  claim result.units == prices.sum(price => price.units)
+
   money.total(prices) catch _ { panic("part of an area is no more than its total") }
 }
 
 fn minimum_rows(quote: Quote) -> List<Row> {
+  claim charged(result) == minimums_in(quote)
+
   var rows = quote.treatment_minimums.map(minimum => top_up_row(minimum.treatment, minimum.top_up))
   if quote.job_minimum is some(top_up) { rows.push(top_up_row("the whole job", top_up)) }
   rows
 }
 
 fn top_up_row(description: Str, top_up: TopUp) -> Row {
-  item(description, top_up.amount, "{top_up.minimum} - {top_up.charged}")
+  :charge(description, "{top_up.minimum} - {top_up.charged}", top_up.amount)
 }
 
 // Says what goes into each firing.
 fn loading_list(loads: [Load]) -> Text {
   if loads.is_empty() { return "" }
 
-  var rows: List<Row> = [[]]
+  var rows: List<List<Text>> = [[]]
   for index, load in loads {
     rows.push(["Kiln load {index + 1}: {load.price}, included above"])
     for pattern, group in load.replicas.group_by(replica => replica.pattern) {
@@ -109,14 +204,13 @@ fn loading_list(loads: [Load]) -> Text {
 }
 
 fn section(heading: Text, items: List<Row>) -> List<Row> {
+  claim charged(result) == charged(items)
+  claim every row in items { result.has(row) }
+
   if items.is_empty() { return [] }
 
-  var rows: List<Row> = [[heading]]
+  var rows: List<Row> = [:heading(heading)]
   rows.extend(items)
-  rows.push([])
+  rows.push(:blank)
   rows
-}
-
-fn item(description: Str, amount: Price, working: Str = "") -> Row {
-  ["  {description}", working, "{amount}"]
 }
