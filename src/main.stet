@@ -25,6 +25,21 @@ fn read_text(file: cli.File) -> Text {
 }
 
 fn run(options: Options) {
+  // What it writes is the report of the quote for the two files, as they were read.
+  claim io.write_stdout.calls.size <= 1
+  claim before io.write_stdout(output) {
+    any io.read_text(map_path, _) returned map_text {
+      any io.read_text(rates_path, _) returned rates_text {
+        map_path == options.map.path()
+          and rates_path == options.rates.path()
+          and damage_map.parse(map_text) returns panel
+          and rates.parse(rates_text) returns her_rates
+          and quote.price(panel, her_rates) returns priced
+          and output == report.text(panel, priced)
+      }
+    }
+  }
+
   map_text = read_text(options.map)
   rates_text = read_text(options.rates)
   panel = damage_map.parse(map_text) catch e { fail Failure.bad_input("{options.map}: {e}") }

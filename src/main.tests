@@ -1,5 +1,6 @@
 // These tests run the real main on a simulated machine.
 import server/scenarios { CommandResult, run_command, write_file }
+import ./jobs { random_job }
 import ./samples { rates_json }
 
 // Runs a test's commands on a machine that has this map and the sample rates.
@@ -85,6 +86,16 @@ test "replicas are listed by pattern and by kiln load" with scenarios {
   })
 }
 
+test "any valid job is printed whole, as the library prices it" (seed: u64) with scenarios {
+  job = random_job(seed)
+  panel = damage_map.parse(job.map)
+  expected = report.text(panel, quote.price(panel, job.rates))
+  with_map(job.map, () => {
+    write_file("rates", job.rates_json)
+    expect run_command("map rates") == CommandResult { stdout: expected }
+  })
+}
+
 test "a pattern with no price names its tile" with scenarios {
   with_map(". M:rosa", () => {
     expect run_command("map rates")
@@ -96,6 +107,24 @@ test "a mistake in the map names its file and line" with scenarios {
   with_map(". .\n. M", () => {
     expect run_command("map rates")
       == refusal(1, `map: line 2: "M": a replica needs a pattern, as in M:camelia`)
+  })
+}
+
+test "a map that has no rows, or rows that don't match, is refused" with scenarios {
+  (map, message) = each(
+    ("# Nave", "the map has no tiles"),
+    (". .\nC", "line 2: this row has 1 tile, but the first has 2"),
+    (". .\rC C", "line 1: a line has to end with LF or CR LF, and not CR alone"),
+  )
+  with_map(map, () => {
+    expect run_command("map rates") == refusal(1, "map: {message}")
+  })
+}
+
+test "a job that's too large to add up is refused" with scenarios {
+  with_map("C C", () => {
+    write_file("rates", rates_json.replace("4.50", "50000000000000000"))
+    expect run_command("map rates") == refusal(1, "the quote is too large to add up")
   })
 }
 

@@ -14,6 +14,14 @@ expect_total() {
   }' > map
   "$PROGRAM" map "$rates" > out
   grep -q "^Total in euros  *$3\$" out || { echo "$1 and $2: $(grep '^Total' out)"; exit 1; }
+
+  # The printed charges have to add up to that total too.
+  awk '
+    { cents = $NF; sub(/\./, "", cents) }
+    /^Area 1:/ { is_past_plan = 1 }
+    is_past_plan && /^  / && !/^  Area total/ { charged += cents }
+    /^Total in euros/ { exit charged != cents + 0 }
+  ' out || { echo "$1 and $2: the printed charges don't add up"; exit 1; }
 }
 
 # One lifted area: 60 + 90,000 x 76.50
