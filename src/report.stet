@@ -145,6 +145,10 @@ fn pattern_rows(replicas: [Replica]) -> List<Row> {
   proof sum_by_groups(replicas, replica => replica.pattern, groups, replica => replica.price.units)
   var rows = List<Row>()
   for pattern, group in groups {
+    invariant charged(rows)
+        + _rest.entry_list().sum(it => it.value.sum(replica => replica.price.units))
+      == replicas.sum(replica => replica.price.units)
+
     amount = subtotal(group.map(replica => replica.price))
     rows.push(:charge("replica of {pattern}", "{group.size} x {group[0].price}", amount))
   }
