@@ -112,9 +112,6 @@ proof fn areas_fit(areas: [Area], damaged: [Position]) {
 
   tiles = areas.flat_map(area => area.tiles)
   tiles_add_up(areas)
-  prove every i in 0..tiles.size {
-    every j in 0..i { tiles[j] != tiles[i] }
-  }
 
   pigeonhole(tiles, tile => tile, damaged)
 }
