@@ -35,7 +35,7 @@ SPEC.md leaves these to the restorer. Each says what the program does until she 
 - A panel with no damage costs nothing, whatever the minimums.
 - Names have to match exactly, including case and accents. On a map, a pattern's name can't have a
   space or a `#`.
-- A map's lines end with LF or CR LF. A map that parts them with CR alone is refused.
+- A map whose rows are separated by CR alone is refused, and not read as one row.
 - A step that isn't among the treatments is refused, even if no tile needs it. So is an unknown or
   repeated field in the rates, and a pattern on the map that the rates don't price.
 - No tax is added.

@@ -7,11 +7,12 @@ that drives it. The quote is by work area, with color trials and site minimums s
     tmp/tilequote example/panel.txt example/rates.json
 
 That prints [example/quote.txt](example/quote.txt). The command exits with 1 for a mistake in the map
-or the rates, 2 for a wrong argument or a file that it can't read, and 3 if its output was lost.
+or the rates, 2 for a wrong argument or a file that it can't read, and 3 if it couldn't write the
+whole quote.
 
 ## The damage map
 Write a line for each row and a word for each tile. Every row has the same number of tiles, and `#`
-begins a comment.
+begins a comment. Lines end with LF or CR LF.
 
     M:barra  .  L   LC
     CG       G  LG  LX:camelia
@@ -57,24 +58,48 @@ pub fn print_areas(rates_json: Str) {
 get each treatment, and `report.text` writes one out as the command does.
 
 ## What's proved
-These hold for every quote that `quote.price` returns, for any panel and any rates.
+**Pricing.** These hold for every quote that `quote.price` returns, for any panel and any rates.
 
-- A tile is charged exactly once for each treatment that its damage requires, and for no other.
+- A tile is charged exactly once for each treatment that its damage requires, in its own area, and for
+  no other.
 - A gap, or a tile marked beyond repair, is charged for one replica of its pattern. No other tile is.
-- Every replica has one place in a kiln load. No load is overfull, only the last may be part full, and
-  the shares that the areas pay for a load add up to its price.
+- Every replica has one place in a kiln load. No load is overfull, and only the last may be part full.
+  The shares that the areas pay for a load add up to its price, and are equal to within a cent.
 - Each damaged tile is in one area. An area is joined edge to edge, is all loose or all not, and
-  leaves out no neighbor of its kind.
+  leaves out no neighbor of its kind. Areas are in the reading order of their first tiles.
 - Each pattern that has a replica has one color trial, and no other pattern has any.
 - An area's total is one setup, its treatments and its replicas with their firing, at the given rates.
   The quote's total is the sum of its parts, and a minimum adds just what's short.
+- A `Quote` has its treatments, color trials and treatments' minimums in the order of the rates.
+
+**Refusals.** `quote.price` refuses a job if a step, or a pattern on the panel, has no price. Any other
+job gets a quote, unless it's too large to add up. That can't happen if it would cost less than 92
+quadrillion euros with every tile charged for everything (src/ceiling.stet). A million tiles, with a
+thousand treatments and a thousand patterns at a million euros each, are well within that.
+
+**From the map to the quote.** `damage_map.parse` accepts just the maps that are described above, and
+reads each word as the tile in its own row and column. For a whole map, a tile's word decides its
+charges: an `X` or an `M` gets one replica of the pattern that it names, and nothing else gets any. It
+gets just the steps that its marks call for, and is lifted just if it has an `L`. These claims
+(src/map_to_quote.stet) are stated on the map's text, and not on what the code makes of it.
+
+**The printed quote.** The charges that the report lists add up to its total, and an area's charges to
+that area's total. That's proved of the rows' amounts, and stops before they're turned into text.
+
+**The command.** The quote that it writes is the report for the two files that it was given. It exits
+with 3 if writing that fails, and apart from `--help`, with 0 only if it succeeded.
+
+Reading a map and pricing it never panic, unless memory runs out. The proofs don't say how long a call
+takes, or that it ends.
 
 ## What's only tested
-- That a valid job gets a quote and isn't refused.
-- What a tile's marks stand for: which steps they require, and whether it's damaged or loose. The
-  proofs take those definitions from the code.
-- That the kiln is loaded a pattern at a time, and that a load's shares are even.
-- Reading the two files, and printing the quote.
+- Reading the rates from JSON, and that valid rates are accepted.
+- The report's text: its wording and order, the working beside each amount, its columns, the plan of
+  the areas and the list of kiln loads.
+- The order in which replicas are loaded into the kiln, and that the first ones pay the odd cents.
+- The messages, the exit codes 1 and 2, and that the command prints a quote for every valid job.
 
 Apart from examples, whole quotes for generated panels and rates are compared with an independent
-model, and the built command is run on panels of 90,000 tiles.
+model. For generated jobs with up to 30 treatments and 20 patterns, the printed quote is compared with
+a plain version, and is added up again from its text. The built command is run on panels of 90,000
+tiles, and with a closed pipe, a closed output and a full disk.
