@@ -24,6 +24,14 @@ test "rows that end with CR alone aren't run together, or lost in a comment" {
   expect parse(each("C L\r", "C L\r\r\n")) == parse("C L")
 }
 
+test "a row that follows a word processor's line break isn't lost in a comment" {
+  expect parse("# North wall\u{2028}L L\nC C\n") fails _
+}
+
+test "rows on either side of a page break aren't run together" {
+  expect parse("C L\u{c}L C\n") fails _
+}
+
 test "letters in a pattern's name aren't marks" {
   expect parse("M:XL X:LM").rows == [[:gap("XL"), :beyond_repair("LM", false)]]
 }
