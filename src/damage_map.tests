@@ -1,3 +1,5 @@
+import unicode
+import ./jobs { random_job }
 import ./panel { Position }
 
 test "each word is one tile, and its marks may come in any order" {
@@ -30,6 +32,33 @@ test "a row that follows a word processor's line break isn't lost in a comment" 
 
 test "rows on either side of a page break aren't run together" {
   expect parse("C L\u{c}L C\n") fails _
+}
+
+// Unicode's white space that isn't a tab or a space of some width, which all ends a line.
+const vertical_spaces: List<Char> = find_vertical_spaces()
+
+fn find_vertical_spaces() -> List<Char> {
+  var found = List<Char>()
+  for code in 0..=0xffff {
+    c = Char.of(u32(code)) else continue
+    if c.is_space() and c != '\t' and unicode.category(c) is not :space_separator { found.push(c) }
+  }
+
+  found
+}
+
+test "whatever ends a row, the map is read as it looks or else refused" (seed: u64, pick: u8) {
+  map = random_job(seed).map
+  ending = "{each("", "# by the door")}{each(vertical_spaces)}"
+  var edited = ""
+  rows = map.lines()
+  for index, row in rows {
+    edited.add(row)
+    edited.add(if index == pick % rows.size { ending } else { "\n" })
+  }
+
+  panel = parse(edited) catch _ { return }
+  expect panel == parse(map)
 }
 
 test "letters in a pattern's name aren't marks" {

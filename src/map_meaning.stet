@@ -9,8 +9,17 @@ pub spec fn rows_in(lines: [Str]) -> [[[u8]]] {
 
 pub spec fn words_in(line: [u8]) -> [[u8]] { line.cut('#').0.word_list() }
 
-// Whether there's only white space after any carriage return.
-pub spec fn is_one_line(line: [u8]) -> Bool { not line.trim_end().has('\r') }
+// Whether nothing that Unicode counts as a line break is inside a line: a vertical tab, a form
+// feed, a carriage return, a next line, or a line or paragraph separator.
+pub spec fn is_one_line(line: [u8]) -> Bool {
+  inside = line.trim_end()
+  not (inside.contains("\u{b}")
+    or inside.contains("\u{c}")
+    or inside.contains("\r")
+    or inside.contains("\u{85}")
+    or inside.contains("\u{2028}")
+    or inside.contains("\u{2029}"))
+}
 
 // The word at a position. The wall around the panel counts as sound.
 pub spec fn word_at(rows: [[[u8]]], tile: Position) -> [u8] {
