@@ -35,7 +35,8 @@ SPEC.md leaves these to the restorer. Each says what the program does until she 
 - A panel with no damage costs nothing, whatever the minimums.
 - Names have to match exactly, including case and accents. On a map, a pattern's name can't have a
   space or a `#`.
-- A map whose rows are separated by CR alone is refused, and not read as one row.
+- A map with any other line break than LF or CR LF inside a line is refused, even in a comment. That's
+  CR alone, a vertical tab, a form feed, or Unicode's next line, line separator or paragraph separator.
 - A step that isn't among the treatments is refused, even if no tile needs it. So is an unknown or
   repeated field in the rates, and a pattern on the map that the rates don't price.
 - No tax is added.

@@ -9,7 +9,7 @@ import ./panel { Condition, Defects, Panel }
 
 pub type Problem =
   | no_tiles
-  | bare_return(line: Int)
+  | other_line_break(line: Int)
   | uneven_row(line: Int, found: Int, expected: Int)
   | bad_tile(line: Int, word: Text, reason: BadTile)
 
@@ -24,7 +24,8 @@ pub Problem is Shown {
   fn text(self) -> Text {
     match self {
       :no_tiles => "the map has no tiles"
-      :bare_return(line) => "line {line}: a line has to end with LF or CR LF, and not CR alone"
+      :other_line_break(line) =>
+        "line {line}: a line has to end with LF or CR LF, and not CR alone or another kind of break"
       :uneven_row(line, found, expected) =>
         "line {line}: this row has {found.with_noun("tile", "tiles")}, but the first has {expected}"
       :bad_tile(line, word, reason) => "line {line}: \"{word}\": {reason.message}"
@@ -54,8 +55,8 @@ pub fn parse(text: Str) -> Panel {
 
     line = index + 1
 
-    // Rows that end with CR alone would be read as one, or as part of a comment.
-    if whole_line.trim_end().has('\r') { fail Problem.bare_return(line) }
+    // Rows that end in some other way would be read as one, or as part of a comment.
+    if has_line_break(whole_line.trim_end()) { fail Problem.other_line_break(line) }
 
     row = parse_row(line, whole_line)
     if row.is_empty() { continue }
@@ -71,6 +72,11 @@ pub fn parse(text: Str) -> Panel {
   if rows.is_empty() { fail Problem.no_tiles }
   Panel { rows }
 }
+
+// Unicode's line breaks, apart from LF.
+const line_breaks: [Str; 6] = ["\r", "\u{b}", "\u{c}", "\u{85}", "\u{2028}", "\u{2029}"]
+
+fn has_line_break(text: Str) -> Bool { line_breaks.any(line_break => text.contains(line_break)) }
 
 fn parse_row(line: Int, text: Str) -> List<Condition> {
   claim succeeds == every word in words_in(text) { is_tile(word) }

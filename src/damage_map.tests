@@ -22,16 +22,16 @@ test "comments, blank lines and a Windows editor's additions aren't rows" {
 }
 
 test "rows that end with CR alone aren't run together, or lost in a comment" {
-  expect parse(each("C L\rL C\r", "C L # top\rL C\r")) fails :bare_return(1)
+  expect parse(each("C L\rL C\r", "C L # top\rL C\r")) fails :other_line_break(1)
   expect parse(each("C L\r", "C L\r\r\n")) == parse("C L")
 }
 
 test "a row that follows a word processor's line break isn't lost in a comment" {
-  expect parse("# North wall\u{2028}L L\nC C\n") fails _
+  expect parse("# North wall\u{2028}L L\nC C\n") fails :other_line_break(1)
 }
 
 test "rows on either side of a page break aren't run together" {
-  expect parse("C L\u{c}L C\n") fails _
+  expect parse("C L\u{c}L C\n") fails :other_line_break(1)
 }
 
 // Unicode's white space that isn't a tab or a space of some width, which all ends a line.

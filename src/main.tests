@@ -114,7 +114,10 @@ test "a map that has no rows, or rows that don't match, is refused" with scenari
   (map, message) = each(
     ("# Nave", "the map has no tiles"),
     (". .\nC", "line 2: this row has 1 tile, but the first has 2"),
-    (". .\rC C", "line 1: a line has to end with LF or CR LF, and not CR alone"),
+    (
+      ". .\rC C",
+      "line 1: a line has to end with LF or CR LF, and not CR alone or another kind of break",
+    ),
   )
   with_map(map, () => {
     expect run_command("map rates") == refusal(1, "map: {message}")
