@@ -103,6 +103,14 @@ test "a pattern with no price names its tile" with scenarios {
   })
 }
 
+test "a pattern isn't priced as another whose name begins its own" with scenarios {
+  name = each("barra#2", "barra G")
+  with_map("C M:{name}", () => {
+    write_file("rates", rates_json.replace("figura", name))
+    expect run_command("map rates").exit_code == 1
+  })
+}
+
 test "a mistake in the map names its file and line" with scenarios {
   with_map(". .\n. M", () => {
     expect run_command("map rates")
