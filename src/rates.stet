@@ -1,5 +1,6 @@
 // The restorer's treatments and rates, and the steps that each kind of damage requires.
 import json { Json }
+import ./map_meaning { words_in }
 import ./money { Price }
 import ./panel { Condition, Defects }
 
@@ -48,6 +49,11 @@ pub Problem is Shown {
 
 // A misspelled field is refused, since skipping it could leave a charge out of the quote.
 pub fn parse(source: [u8]) -> Rates {
+  // A map reads each pattern's name whole, so it can't take part of one for another pattern.
+  claim if succeeds {
+    every name, _ in result.patterns { words_in(name) == [name.bytes] }
+  }
+
   json.decode_strict<Rates>(source) catch e { fail Problem { field: e.path, reason: "{e.reason}" } }
 }
 
