@@ -33,8 +33,9 @@ SPEC.md leaves these to the restorer. Each says what the program does until she 
 - A treatment's minimum applies only if some tile gets it. The job's minimum is applied last, so color
   trials and treatments' minimums count toward it.
 - A panel with no damage costs nothing, whatever the minimums.
-- Names have to match exactly, including case and accents. On a map, a pattern's name can't have a
-  space or a `#`.
+- Names have to match exactly, including case and accents.
+- A rates file is refused if a pattern's name is empty, or has a space or a `#`, since a map couldn't
+  name it. That holds even if no tile needs it.
 - A map with any other line break than LF or CR LF inside a line is refused, even in a comment. That's
   CR alone, a vertical tab, a form feed, or Unicode's next line, line separator or paragraph separator.
 - A step that isn't among the treatments is refused, even if no tile needs it. So is an unknown or

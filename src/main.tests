@@ -107,7 +107,10 @@ test "a pattern isn't priced as another whose name begins its own" with scenario
   name = each("barra#2", "barra G")
   with_map("C M:{name}", () => {
     write_file("rates", rates_json.replace("figura", name))
-    expect run_command("map rates").exit_code == 1
+    expect run_command("map rates") == refusal(
+      1,
+      "rates: patterns: \"{name}\" has to be one word with no #, to be written on a map",
+    )
   })
 }
 

@@ -54,7 +54,20 @@ pub fn parse(source: [u8]) -> Rates {
     every name, _ in result.patterns { words_in(name) == [name.bytes] }
   }
 
-  json.decode_strict<Rates>(source) catch e { fail Problem { field: e.path, reason: "{e.reason}" } }
+  rates = json.decode_strict<Rates>(source) catch e {
+    fail Problem { field: e.path, reason: "{e.reason}" }
+  }
+
+  for name, _ in rates.patterns {
+    if name.has('#') or name.words().list() != [name] {
+      fail Problem {
+        field: "patterns",
+        reason: "\"{name}\" has to be one word with no #, to be written on a map",
+      }
+    }
+  }
+
+  rates
 }
 
 // The steps of each of a tile's defects in turn, so with repeats. Only claims use this.

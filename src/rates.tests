@@ -51,3 +51,9 @@ test "rates that can't be right are refused" {
   expect complaint(`"capacity": 3`, `"capacity": 0`) == "kiln.capacity: has to be at least 1"
   expect complaint("in_place", "inplace").ends_with("Did you mean in_place?")
 }
+
+test "a pattern's name is one word, of any characters but #" {
+  expect complaint("figura", each("", " figura", "figura ", `azul\tbranco`, "#2"))
+    .starts_with("patterns: ")
+  expect complaint("figura", each("azul_e_branco", "padrão-2", "n.º2", "a:b", ".")) == "nothing"
+}
