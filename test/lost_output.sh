@@ -1,12 +1,12 @@
 #!/bin/sh
-# A quote that wasn't all written has to end with exit code 3 and a message.
+# Output that wasn't all written has to end with exit code 3 and a message.
 example=$(dirname "$0")/../example
 
 # The quote for this map is larger than a pipe holds, so the reader can't have taken it all.
 awk 'BEGIN { for (tile = 0; tile < 5000; tile++) printf "L C " }' > map
 
 run() {
-  "$PROGRAM" map "$example/rates.json" 2> message
+  "$PROGRAM" "$@" 2> message
   echo $? > code
 }
 
@@ -16,13 +16,19 @@ expect_loss() {
   exit 1
 }
 
-run | head -n 1 > /dev/null
+run map "$example/rates.json" | head -n 1 > /dev/null
 expect_loss "a reader that stops early"
 
-run >&-
+run map "$example/rates.json" >&-
 expect_loss "a closed output"
 
+run --help >&-
+expect_loss "help to a closed output"
+
 if [ -c /dev/full ]; then
-  run > /dev/full
+  run map "$example/rates.json" > /dev/full
   expect_loss "a full disk"
+
+  run --help > /dev/full
+  expect_loss "help to a full disk"
 fi
