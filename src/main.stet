@@ -58,9 +58,15 @@ fn report_error(exit_code: u8, message: Str) -> u8 {
 }
 
 fn main() -> u8 {
-  // Lost output always gives 3, and a run that gives 0 has written its quote.
+  // Lost output always gives 3, and a run that gives 0 has written its quote or the help.
   claim if io.write_stdout failed _ { result == 3 }
-  claim if result == 0 and cli.report never called { io.write_stdout returned _ }
+  claim if result == 0 { io.write_stdout returned _ }
+  claim if result == 0 {
+    run returned _ or any cli.read failed e { e.reason is :help }
+  }
+
+  // Nothing ends the program with a code of its own.
+  claim Exit.quit never called
 
   options = cli.read<Options>("tilequote") catch e { return cli.report(e) }
   run(options) catch failure {
