@@ -7,8 +7,8 @@ that drives it. The quote is by work area, with color trials and site minimums s
     tmp/tilequote example/panel.txt example/rates.json
 
 That prints [example/quote.txt](example/quote.txt). The command exits with 1 for a mistake in the map
-or the rates, 2 for a wrong argument or a file that it can't read, and 3 if it couldn't write the
-whole quote.
+or the rates, 2 for a wrong argument or a file that it can't read, and 3 if it couldn't write all of
+its output.
 
 ## The damage map
 Write a line for each row and a word for each tile. Every row has the same number of tiles, and `#`
@@ -87,7 +87,7 @@ gets just the steps that its marks call for, and is lifted just if it has an `L`
 that area's total. That's proved of the rows' amounts, and stops before they're turned into text.
 
 **The command.** The quote that it writes is the report for the two files that it was given. It exits
-with 3 if writing that fails, and apart from `--help`, with 0 only if it succeeded.
+with 3 if writing the quote or the help fails, and with 0 only if it has written one of them.
 
 Reading a map and pricing it never panic, unless memory runs out. The proofs don't say how long a call
 takes, or that it ends.

@@ -24,6 +24,11 @@ fn read_text(file: cli.File) -> Text {
   io.read_text(file.path()) catch e { fail Failure.read_failed("{e}") }
 }
 
+// Unlike the buffered ways to print, this fails on a closed pipe and doesn't end the program.
+fn write(output: Str) {
+  io.write_stdout(output) catch e { fail Failure.write_failed("the output is incomplete: {e}") }
+}
+
 fn run(options: Options) {
   // What it writes is the report of the quote for the two files, as they were read.
   claim io.write_stdout.calls.size <= 1
@@ -45,16 +50,20 @@ fn run(options: Options) {
   panel = damage_map.parse(map_text) catch e { fail Failure.bad_input("{options.map}: {e}") }
   her_rates = rates.parse(rates_text) catch e { fail Failure.bad_input("{options.rates}: {e}") }
   priced = quote.price(panel, her_rates) catch e { fail Failure.bad_input("{e}") }
-
-  // Unlike the buffered ways to print, this fails on a closed pipe and doesn't end the program.
-  io.write_stdout(report.text(panel, priced)) catch e {
-    fail Failure.write_failed("the output is incomplete: {e}")
-  }
+  write(report.text(panel, priced))
 }
 
 // Prints the message on standard error, with any control characters escaped, and returns the code.
 fn report_error(exit_code: u8, message: Str) -> u8 {
   io.report(exit_code, "tilequote: {system.unquoted_line(message)}")
+}
+
+fn Failure.report(self) -> u8 {
+  match self {
+    :bad_input(message) => report_error(1, message)
+    :read_failed(message) => report_error(2, message)
+    :write_failed(message) => report_error(3, message)
+  }
 }
 
 fn main() -> u8 {
@@ -68,14 +77,12 @@ fn main() -> u8 {
   // Nothing ends the program with a code of its own.
   claim Exit.quit never called
 
-  options = cli.read<Options>("tilequote") catch e { return cli.report(e) }
-  run(options) catch failure {
-    return match failure {
-      :bad_input(message) => report_error(1, message)
-      :read_failed(message) => report_error(2, message)
-      :write_failed(message) => report_error(3, message)
-    }
+  options = cli.read<Options>("tilequote", prints_help: false) catch e {
+    if e.reason is not :help { return cli.report(e) }
+    write(e.help.map(line => "{line}\n").join("")) catch failure { return failure.report() }
+    return 0
   }
 
+  run(options) catch failure { return failure.report() }
   0
 }

@@ -159,3 +159,17 @@ test "a missing file or argument exits with 2" with scenarios {
     expect run_command("map").exit_code == 2
   })
 }
+
+test "help is printed, and isn't an error" with scenarios {
+  expected = """
+    usage: tilequote MAP RATES
+    Prices the restoration of a tile panel from its damage map and your rates.
+      MAP    a line for each row of tiles
+      RATES  treatments, steps and prices, in JSON
+      -h, --help
+
+    """
+  with_map("C", () => {
+    expect run_command("--help") == CommandResult { stdout: expected }
+  })
+}
