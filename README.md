@@ -40,25 +40,25 @@ Start from [example/rates.json](example/rates.json). Prices are in euros, to the
 | `site_minimum` | Optionally, the least that a job costs |
 
 ## The library
-The library is all of src/ but main.stet, and uses no files. Its entry point is `quote.price`. A
-`Panel` and `Rates` are plain records, which you can parse or build yourself. In a module in src/:
+In another Stet project, run `stet add DIR studio/tilequote`, where DIR is this folder and `studio` is
+any scope that you like. It needs no grants. [tilequote.stet](tilequote.stet) has all that you can
+call. A `Panel` and `Rates` are plain records, which you can parse or build yourself.
 
 ```stet
-import ./damage_map
-import ./quote
-import ./rates
+import studio/tilequote
 
-pub fn print_areas(rates_json: Str) {
-  priced = quote.price(damage_map.parse("L L .\n. . M:barra"), rates.parse(rates_json))
+pub fn print_areas(rates_json: [u8]) {
+  panel = tilequote.parse_map("L L .\n. . M:barra")
+  priced = tilequote.price(panel, tilequote.parse_rates(rates_json))
   for area in priced.areas { Console.print("{area.tiles}: {area.total}") }
 }
 ```
 
-`quote.price` fails with `UnpricedStep`, `UnpricedPattern` or `TooLarge`. A `Quote` says which tiles
-get each treatment, and `report.text` writes one out as the command does.
+`price` fails with `UnpricedStep`, `UnpricedPattern` or `TooLarge`. A `Quote` says which tiles get
+each treatment, and `report_text` writes one out as the command does.
 
 ## What's proved
-**Pricing.** These hold for every quote that `quote.price` returns, for any panel and any rates.
+**Pricing.** These hold for every quote that `price` returns, for any panel and any rates.
 
 - A tile is charged exactly once for each treatment that its damage requires, in its own area, and for
   no other.
@@ -72,12 +72,12 @@ get each treatment, and `report.text` writes one out as the command does.
   The quote's total is the sum of its parts, and a minimum adds just what's short.
 - A `Quote` has its treatments, color trials and treatments' minimums in the order of the rates.
 
-**Refusals.** `quote.price` refuses a job if a step, or a pattern on the panel, has no price. Any other
+**Refusals.** `price` refuses a job if a step, or a pattern on the panel, has no price. Any other
 job gets a quote, unless it's too large to add up. That can't happen if it would cost less than 92
 quadrillion euros with every tile charged for everything (src/ceiling.stet). A million tiles, with a
 thousand treatments and a thousand patterns at a million euros each, are well within that.
 
-**From the map to the quote.** `damage_map.parse` accepts just the maps that are described above, and
+**From the map to the quote.** `parse_map` accepts just the maps that are described above, and
 reads each word as the tile in its own row and column. For a whole map, a tile's word decides its
 charges: an `X` or an `M` gets one replica of the pattern that it names, and nothing else gets any. It
 gets just the steps that its marks call for, and is lifted just if it has an `L`. These claims

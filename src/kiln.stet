@@ -9,7 +9,9 @@ pub data Replica { tile: Position, pattern: Text, price: Price, load: Int, firin
 
 pub data Load { price: Price, replicas: List<Replica> }
 
-pub spec fn Replica.order(self) -> Order { Order { tile: @tile, pattern: @pattern, price: @price } }
+internal spec fn Replica.order(self) -> Order {
+  Order { tile: @tile, pattern: @pattern, price: @price }
+}
 
 pub spec fn places_for(loads: [Load], tile: Position) -> Int {
   loads.sum(load => load.replicas.count(replica => replica.tile == tile))
