@@ -21,6 +21,21 @@ spec fn charged(rows: [Row]) -> Int {
   rows.sum(row => if row is :charge(_, _, amount) { amount.units } else { 0 })
 }
 
+spec fn totaled(rows: [Row]) -> Int {
+  rows.sum(row => if row is :area_total(amount) { amount.units } else { 0 })
+}
+
+// Whether each area's total is the sum of the charges since the total before it.
+spec fn area_totals_add_up(rows: [Row]) -> Bool {
+  every at, row in rows {
+    if row is :area_total(amount) { amount.units == charged(rows[..at]) - totaled(rows[..at]) }
+  }
+}
+
+spec fn are_charges(rows: [Row]) -> Bool {
+  every row in rows { row is :charge(_, _, _) }
+}
+
 spec fn parts_of(area: AreaQuote) -> Int {
   area.setup.units
     + area.treatments.sum(line => line.amount.units)
@@ -37,6 +52,10 @@ spec fn minimums_in(quote: Quote) -> Int {
 pub proof fn listed_charges_add_up(panel: Panel, rates: Rates) {
   claim if quote.price(panel, rates) returns priced and rows_for(priced) returns rows {
     rows.last() is some(:total(total)) and total == priced.total and charged(rows) == total.units
+  }
+
+  claim if quote.price(panel, rates) returns priced and rows_for(priced) returns rows {
+    area_totals_add_up(rows) and totaled(rows) == priced.areas.sum(area => area.total.units)
   }
 
   claim if quote.price(panel, rates) returns priced {
@@ -96,10 +115,16 @@ fn rows_for(quote: Quote) -> List<Row> {
     == quote.areas.sum(area => parts_of(area))
       + quote.color_trials.sum(trial => trial.price.units)
       + minimums_in(quote)
+  claim totaled(result) == quote.areas.sum(area => area.total.units)
+
+  spec is_exact = every area in quote.areas { parts_of(area) == area.total.units }
+  claim if is_exact { area_totals_add_up(result) }
 
   var rows = List<Row>()
   for index, area in quote.areas {
     invariant charged(rows) == quote.areas[..index].sum(done => parts_of(done))
+    invariant totaled(rows) == quote.areas[..index].sum(done => done.total.units)
+    invariant if is_exact { area_totals_add_up(rows) and charged(rows) == totaled(rows) }
 
     rows.append(area_rows(index + 1, area))
   }
@@ -114,6 +139,8 @@ fn rows_for(quote: Quote) -> List<Row> {
 fn area_rows(number: Int, area: AreaQuote) -> List<Row> {
   claim charged(result) == parts_of(area)
   claim result.has(:area_total(area.total))
+  claim totaled(result) == area.total.units
+  claim if parts_of(area) == area.total.units { area_totals_add_up(result) }
 
   method = match area.method {
     :lifted => "lifted"
@@ -131,6 +158,7 @@ fn area_rows(number: Int, area: AreaQuote) -> List<Row> {
 }
 
 fn replica_rows(replicas: [Replica]) -> List<Row> {
+  claim are_charges(result)
   claim charged(result)
     == replicas.sum(replica => replica.price.units) + replicas.sum(replica => replica.firing.units)
 
@@ -139,6 +167,7 @@ fn replica_rows(replicas: [Replica]) -> List<Row> {
 }
 
 fn pattern_rows(replicas: [Replica]) -> List<Row> {
+  claim are_charges(result)
   claim charged(result) == replicas.sum(replica => replica.price.units)
 
   groups = replicas.group_by(replica => replica.pattern)
@@ -157,6 +186,7 @@ fn pattern_rows(replicas: [Replica]) -> List<Row> {
 }
 
 fn firing_rows(replicas: [Replica]) -> List<Row> {
+  claim are_charges(result)
   claim charged(result) == replicas.sum(replica => replica.firing.units)
 
   groups = replicas.group_by(replica => replica.load)
@@ -181,6 +211,7 @@ fn subtotal(prices: [Price]) -> Price {
 }
 
 fn minimum_rows(quote: Quote) -> List<Row> {
+  claim are_charges(result)
   claim charged(result) == minimums_in(quote)
 
   var rows = quote.treatment_minimums.map(minimum => top_up_row(minimum.treatment, minimum.top_up))
@@ -210,6 +241,7 @@ fn loading_list(loads: [Load]) -> Text {
 fn section(heading: Text, items: List<Row>) -> List<Row> {
   claim charged(result) == charged(items)
   claim every row in items { result.has(row) }
+  claim result == if items.size == 0 { [] } else { [Row.heading(heading)] + items + [Row.blank] }
 
   if items.is_empty() { return [] }
 
