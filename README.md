@@ -12,7 +12,8 @@ its output.
 
 ## The damage map
 Write a line for each row and a word for each tile. Every row has the same number of tiles, and `#`
-begins a comment. Lines end with LF or CR LF.
+begins a comment, even in the middle of a word. Lines end with LF or CR LF, and one with no tiles is
+skipped.
 
     M:barra  .  L   LC
     CG       G  LG  LX:camelia
@@ -20,8 +21,8 @@ begins a comment. Lines end with LF or CR LF.
 | Mark | Meaning |
 |-|-|
 | `.` | A sound tile, or a spot that's outside the panel's outline |
-| `C`, `G`, `L` | A crack, lost glaze, a loose tile. Combine them in any order. |
-| `X:pattern` | Beyond repair, so it gets a replica of that pattern. `LX:pattern` is loose too. |
+| `C`, `G`, `L` | A crack, lost glaze, a loose tile. Combine them in any order. A repeat counts once. |
+| `X:pattern` | Beyond repair, so it gets a replica of that pattern. `LX:pattern` is loose too, and a `C` or a `G` adds nothing. |
 | `M:pattern` | A gap where a tile is missing, which also gets a replica |
 
 Loose tiles that share an edge are one area, which is lifted. Other damaged tiles that share an edge
@@ -35,7 +36,7 @@ Start from [example/rates.json](example/rates.json). Prices are in euros, to the
 | `treatments` | Each treatment's price `per_tile`, and optionally its `site_minimum` over the whole panel |
 | `steps` | The treatments required for `crack`, `lost_glaze`, `loose`, `beyond_repair` and `gap` |
 | `setup` | The price of beginning an area that's `lifted`, or one that's `in_place` |
-| `patterns` | For each pattern, the price of one `replica` before firing, and of its `color_trial` |
+| `patterns` | For each pattern, whose name is one word with no `#`, the price of one `replica` before firing, and of its `color_trial` |
 | `kiln` | Its `capacity` in tiles, and the price `per_load` |
 | `site_minimum` | Optionally, the least that a job costs |
 
@@ -82,6 +83,7 @@ reads each word as the tile in its own row and column. For a whole map, a tile's
 charges: an `X` or an `M` gets one replica of the pattern that it names, and nothing else gets any. It
 gets just the steps that its marks call for, and is lifted just if it has an `L`. These claims
 (src/map_to_quote.stet) are stated on the map's text, and not on what the code makes of it.
+`parse_rates` accepts no pattern whose name a map would cut short.
 
 **The printed quote.** The charges that the report lists add up to its total, and an area's charges to
 that area's total. That's proved of the rows' amounts, and stops before they're turned into text.
@@ -95,11 +97,12 @@ takes, or that it ends.
 ## What's only tested
 - Reading the rates from JSON, and that valid rates are accepted.
 - The report's text: its wording and order, the working beside each amount, its columns, the plan of
-  the areas and the list of kiln loads.
+  the areas and the list of kiln loads. So is that writing it out never panics.
 - The order in which replicas are loaded into the kiln, and that the first ones pay the odd cents.
 - The messages, the exit codes 1 and 2, and that the command prints a quote for every valid job.
 
 Apart from examples, whole quotes for generated panels and rates are compared with an independent
 model. For generated jobs with up to 30 treatments and 20 patterns, the printed quote is compared with
 a plain version, and is added up again from its text. The built command is run on panels of 90,000
-tiles, and with a closed pipe, a closed output and a full disk.
+tiles, and with a closed pipe, a closed output and a full disk. The library is added to a new
+project, which runs the example above.
