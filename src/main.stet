@@ -74,6 +74,11 @@ fn main() -> u8 {
     run returned _ or any cli.read failed e { e.reason is :help }
   }
 
+  // The files that are priced are the ones on the command line.
+  claim before run(given) {
+    any cli.read<Options> returned named { identical(named, given) }
+  }
+
   // Nothing ends the program with a code of its own.
   claim Exit.quit never called
 
