@@ -1,40 +1,38 @@
 # Notes
 
 ## Open questions
-SPEC.md leaves these to the restorer. Each says what the program does until she answers.
-
-- **Is a gap a whole missing tile?** It's taken to be one, so it always gets a replica. A chip in a
-  tile that's still there is marked as a crack or as lost glaze.
-- **May patterns share a kiln load?** They do, so that the client pays for the fewest loads. A
-  pattern's replicas are loaded one after another, but may be split between two loads even when they
-  would fit in one. In a kiln for three, two barras and two camelias take two loads either way, but one
-  camelia is fired with the barras, and pays a third of a load while the other pays a whole one.
-- **What are the site minimums?** Two kinds are offered: the least that one treatment costs over the
-  whole panel, and the least that the whole job costs.
-- **Does a gap, or a firm tile, beside loose tiles belong to their area?** It doesn't. It's worked in
-  place, in an area with its own setup.
-- **Does a loose tile that's beyond repair need the `loose` steps too?** It gets only the
-  `beyond_repair` steps, whatever its other marks. So an `LX` is in a lifted area, and shares that
-  setup, but with the example's rates it's charged for cutting out and not for lifting.
-- **Can one map hold two panels?** It can't. A blank line or a comment between two rows is skipped, so
-  damage on either side of it joins into one area, with one setup.
+None.
 
 ## Rules that must always hold
 1. A tile is charged for each treatment at most once, even when several defects require it.
 2. Every tile gets all the steps that its damage requires, and no others.
 3. An original is priced for replacement only when I mark it beyond repair.
-4. Every replica has a place in a paid kiln load, and no load holds more than my kiln does.
+4. Every replica has one place in a paid kiln load. No load is empty or holds more than my kiln does,
+   and no two loads would fit in it together.
 5. Loose tiles that touch are lifted together, and each area pays for one setup.
 6. The quote adds up to the cent, with color trials and site minimums apart from the areas.
+7. A pattern is fired in as few loads as its own replicas need, so in one if they fit in one.
+8. A loose tile or a gap that shares an edge with a tile of a lifted area is in that area. Every lifted
+   area has a loose tile, and no firm one.
 
 ## Other rules
+- A gap is a whole missing tile, so it always gets a replica. It gets just the `gap` steps, even in a
+  lifted area.
+- A tile that's beyond repair gets only the `beyond_repair` steps, even if it's loose.
+- A map holds one panel, so a blank line separates nothing.
+- A gap that reaches a loose tile edge to edge, directly or through other gaps, is in that tile's lifted
+  area, and joins the loose tiles that it touches. It connects no firm tiles.
 - Retouching an original needs no color trial, and a trial takes no place in the kiln.
-- Patterns go into the kiln in the order of their names, and each one's replicas in reading order.
-  Capitals come before small letters, and accented letters after both.
+- Each pattern, in the order of their names, fills as many whole loads as it can, in reading order.
+  What's left of it is one batch. The batches go largest first, and equal ones by name, each into the
+  lowest numbered load that has room for all of it, or else a new one.
+- In the order of names, capitals come before small letters, and accented letters after both.
+- Loads are numbered as they're begun, and list their replicas in the order in which they went in.
 - A load costs the same however full it is. Its replicas share that equally, and the first ones pay
   the odd cents.
-- Areas are numbered in the reading order of their first tiles. Treatments and color trials are listed
-  in the order of the rates.
+- Areas are numbered in the reading order of their first tiles, which may be gaps. Treatments and color
+  trials are listed in the order of the rates. An area lists its replicas in the order of their
+  patterns' names, and then its shares of loads by number.
 - A treatment's minimum applies only if some tile gets it. The job's minimum is applied last, so color
   trials and treatments' minimums count toward it.
 - A panel with no damage costs nothing, whatever the minimums.
