@@ -162,8 +162,8 @@ fn replica_rows(replicas: [Replica]) -> List<Row> {
   claim charged(result)
     == replicas.sum(replica => replica.price.units) + replicas.sum(replica => replica.firing.units)
 
-  loaded = replicas.sorted_by(replica => (replica.load, replica.pattern))
-  pattern_rows(loaded) + firing_rows(loaded)
+  pattern_rows(replicas.sorted_by(replica => replica.pattern))
+    + firing_rows(replicas.sorted_by(replica => replica.load))
 }
 
 fn pattern_rows(replicas: [Replica]) -> List<Row> {

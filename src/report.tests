@@ -163,6 +163,15 @@ test "a client who adds up the printed lines gets each printed total" (seed: u64
   expect_to_add_up(text(panel, quote.price(panel, job.rates)))
 }
 
+test "an area lists its patterns by name and its loads by number, whichever is fired first" {
+  rows = replica_rows([("figura", 1), ("barra", 2)].map(((pattern, load)) => {
+    Replica { tile: Position { row: 1, column: load }, pattern, price: 1, load, firing: 1 }
+  }))
+
+  expect rows.map(row => Text(row.cells()[0].trim()))
+    == ["replica of barra", "replica of figura", "share of kiln load 1", "share of kiln load 2"]
+}
+
 test "the plan's columns line up as the areas' numbers get longer" {
   area_count = each(0, 1, 9, 10, 99, 100, 999, 1000)
   expect_plain_version("C . ".repeat(area_count) + ".", sample_rates())
