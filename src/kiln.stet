@@ -1,7 +1,7 @@
 // Fills kiln loads with replicas, and shares each load's price among the replicas in it.
 import ./money { Price }
 import ./panel { Position }
-import ./rates { Kiln }
+import ./rates { Capacity, Kiln }
 import ./replicas { Order }
 
 // An order that has its place in the kiln. Loads count from 1, and `firing` is its share of one.
@@ -33,7 +33,26 @@ pub spec fn Load.is_shared_evenly(self) -> Bool {
   }
 }
 
-// Loads the kiln a pattern at a time, so that tiles which have to match are mostly fired together.
+// Whether no two loads would fit in the kiln together.
+pub spec fn wastes_no_firing(loads: [Load], kiln: Kiln) -> Bool {
+  every j in 0..loads.size {
+    every i in 0..j {
+      loads[i].replicas.size + loads[j].replicas.size > kiln.capacity
+    }
+  }
+}
+
+// Whether each pattern is in no more loads than its own replicas would need.
+pub spec fn fires_patterns_together(loads: [Load], kiln: Kiln) -> Bool {
+  every pattern: Text {
+    wanted = loads.sum(load => load.replicas.count(replica => replica.pattern == pattern))
+    loads.count(load => load.replicas.count(replica => replica.pattern == pattern) > 0)
+      <= wanted.ceil_div(kiln.capacity)
+  }
+}
+
+// No two firings give quite the same color, so a pattern is kept together even if that takes
+// another load.
 pub fn plan(orders: [Order], kiln: Kiln) -> List<Load> {
   claim every index, load in result { load.is_paid_and_fits(index + 1, kiln) }
   claim every tile: Position {
@@ -46,23 +65,37 @@ pub fn plan(orders: [Order], kiln: Kiln) -> List<Load> {
 
   claim every load in result { load.is_shared_evenly() }
 
-  // No firing is wasted.
-  claim every index in 0..result.size - 1 { result[index].replicas.size == kiln.capacity }
+  claim wastes_no_firing(result, kiln)
+  claim fires_patterns_together(result, kiln)
 
-  queue = orders.sorted_by(order => order.pattern)
-  var loads = List<Load>(), loaded = 0
-  while loaded < queue.size {
-    invariant every tile: Position {
-      places_for(loads, tile) == queue[..loaded].count(order => order.tile == tile)
-    }
+  // The sort is stable, so whole loads come first, and equal batches stay in the order of names.
+  batches = batches_of(orders, kiln.capacity).sorted_by(batch => -batch.size)
+  contents = pack(batches, kiln.capacity)
+  List.filled_by(contents.size, index => fill(index + 1, contents[index], kiln))
+}
 
-    invariant every index, load in loads {
-      load.replicas.size == kiln.capacity or (index == loads.size - 1 and loaded == queue.size)
-    }
+// Cuts each pattern's orders into whole loads and what's left, in the order of the patterns' names.
+fn batches_of(orders: [Order], capacity: Capacity) -> List<List<Order>> {
+  groups = orders.sorted_by(order => order.pattern).group_by(order => order.pattern)
+  var batches = List<List<Order>>()
+  for _, group in groups {
+    for batch in group.chunks(capacity) { batches.push(batch) }
+  }
 
-    batch = queue[loaded..].first_items(kiln.capacity)
-    loads.push(fill(loads.size + 1, batch, kiln))
-    loaded += batch.size
+  batches
+}
+
+// Puts each batch into the first load that has room for all of it, or else begins a new load.
+fn pack(batches: [List<Order>], capacity: Capacity) -> List<List<Order>> {
+  var loads = List<List<Order>>(), at = 0, last_size = 0
+  for batch in batches {
+    // The loads that had no room for the last batch have none for one as large. Skipping them keeps
+    // a job with many patterns from taking quadratic time.
+    if batch.size < last_size { at = 0 }
+    last_size = batch.size
+
+    while at < loads.size and loads[at].size + batch.size > capacity { at += 1 }
+    if at < loads.size { loads[at].extend(batch) } else { loads.push(batch) }
   }
 
   loads

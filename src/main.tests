@@ -64,8 +64,8 @@ test "replicas are listed by pattern and by kiln load" with scenarios {
       set                     4 x 11.00   44.00
       replica of barra        2 x 28.00   56.00
       replica of camelia      2 x 42.00   84.00
-      share of kiln load 1      3 tiles   70.00
-      share of kiln load 2       1 tile   70.00
+      share of kiln load 1      2 tiles   70.00
+      share of kiln load 2      2 tiles   70.00
       Area total                         371.00
 
     Color trials
@@ -76,9 +76,8 @@ test "replicas are listed by pattern and by kiln load" with scenarios {
 
     Kiln load 1: 70.00, included above
       barra: r1c2 r1c4
-      camelia: r1c1
     Kiln load 2: 70.00, included above
-      camelia: r1c3
+      camelia: r1c1 r1c3
 
     """
   with_map("M:camelia M:barra X:camelia M:barra", () => {

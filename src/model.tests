@@ -81,17 +81,29 @@ fn model(tiles: [Tile], width: Int, terms: Terms) -> Totals {
     }
   }
 
-  var queue = List<Int>(), trials = 0
+  var loads = List<List<Int>>(), left_over = List<List<Int>>(), trials = 0
   for kind, pattern in ["border", "field"] {
     if tiles.any(tile => tile.pattern == pattern) { trials += terms.trial[kind] }
+    var batch = List<Int>()
     for i, tile in tiles {
       if tile.pattern != pattern { continue }
       costs[i] += terms.replica[kind]
-      queue.push(i)
+      batch.push(i)
+      if batch.size == terms.capacity { loads.push(replace(edit batch, [])) }
     }
+
+    if not batch.is_empty() { left_over.push(batch) }
   }
 
-  for load in queue.chunks(terms.capacity) {
+  // With two patterns, the only question is whether what's left of them shares a load.
+  if left_over.size == 2 and left_over[1].size > left_over[0].size { left_over.reverse() }
+  if left_over.size == 2 and left_over[0].size + left_over[1].size <= terms.capacity {
+    loads.push(left_over[0] + left_over[1])
+  } else {
+    loads.append(left_over)
+  }
+
+  for load in loads {
     for place, i in load {
       costs[i] += terms.per_load / load.size
         + if place < terms.per_load % load.size { 1 } else { 0 }
@@ -107,8 +119,7 @@ fn model(tiles: [Tile], width: Int, terms: Terms) -> Totals {
 
   work = areas.values().sum() + trials
   total = if areas.is_empty() { 0 } else { max(work + minimums, terms.least_job) }
-  loads = queue.size.ceil_div(terms.capacity)
-  Totals { areas: areas.values(), loads, trials, minimums: total - work, total }
+  Totals { areas: areas.values(), loads: loads.size, trials, minimums: total - work, total }
 }
 
 fn euros(cents: Cents) -> Price { Euros.units(cents) }

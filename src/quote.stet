@@ -5,7 +5,7 @@ import ./area_quotes {
 }
 import ./ceiling
 import ./color_trials { ColorTrial, has_one_for_each_pattern }
-import ./kiln { Load, places_for }
+import ./kiln { Load, fires_patterns_together, places_for, wastes_no_firing }
 import ./minimums { TopUp, TreatmentMinimum, covers_shortfalls }
 import ./money { Price, TooLarge }
 import ./panel { Panel, Position }
@@ -51,9 +51,6 @@ spec fn Quote.fires_every_replica(self, rates: Rates) -> Bool {
       }
     })
     and (every index, load in @kiln_loads { load.is_paid_and_fits(index + 1, rates.kiln) })
-    and every index in 0..@kiln_loads.size - 1 {
-      @kiln_loads[index].replicas.size == rates.kiln.capacity
-    }
 }
 
 // The total is the sum of the parts that are shown, and it's raised only as far as her minimum.
@@ -97,6 +94,8 @@ pub fn price(panel: Panel, rates: Rates) -> Quote {
   claim if succeeds { keeps_neighbors_together(result.areas, panel) }
   claim if succeeds { result.replaces_only_as_marked(panel, rates) }
   claim if succeeds { result.fires_every_replica(rates) }
+  claim if succeeds { fires_patterns_together(result.kiln_loads, rates.kiln) }
+  claim if succeeds { wastes_no_firing(result.kiln_loads, rates.kiln) }
   claim if succeeds { has_one_for_each_pattern(result.color_trials, panel, rates) }
   claim if succeeds {
     covers_shortfalls(

@@ -97,11 +97,15 @@ fn plain_loading_list(priced: Quote, rates: Rates) -> Text {
   var list = if priced.kiln_loads.is_empty() { "" } else { "\n" }
   for index, load in priced.kiln_loads {
     list.add("Kiln load {index + 1}: {euros(rates.kiln.per_load.units)}, included above\n")
-    for name in rates.patterns.keys().sorted() {
-      tiles = load.replicas.filter(replica => replica.pattern == name).map(replica => replica.tile)
-      if tiles.is_empty() { continue }
-      list.add("  {name}:{tiles.map(tile => " r{tile.row}c{tile.column}").join("")}\n")
+    for place, replica in load.replicas {
+      if place == 0 or replica.pattern != load.replicas[place - 1].pattern {
+        list.add(if place == 0 { "  {replica.pattern}:" } else { "\n  {replica.pattern}:" })
+      }
+
+      list.add(" r{replica.tile.row}c{replica.tile.column}")
     }
+
+    list.add("\n")
   }
 
   list

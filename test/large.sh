@@ -12,8 +12,13 @@ expect_total() {
       print ""
     }
   }' > map
-  "$PROGRAM" map "$rates" > out
-  grep -q "^Total in euros  *$3\$" out || { echo "$1 and $2: $(grep '^Total' out)"; exit 1; }
+  expect_quote "$1 and $2" "$rates" "$3"
+}
+
+# Takes a name for the case, the rates to price the map at, and the total to expect.
+expect_quote() {
+  "$PROGRAM" map "$2" > out
+  grep -q "^Total in euros  *$3\$" out || { echo "$1: $(grep '^Total' out)"; exit 1; }
 
   # The printed charges have to add up to that total too.
   awk '
@@ -21,7 +26,7 @@ expect_total() {
     /^Area 1:/ { is_past_plan = 1 }
     is_past_plan && /^  / && !/^  Area total/ { charged += cents }
     /^Total in euros/ { exit charged != cents + 0 }
-  ' out || { echo "$1 and $2: the printed charges don't add up"; exit 1; }
+  ' out || { echo "$1: the printed charges don't add up"; exit 1; }
 }
 
 # One lifted area: 60 + 90,000 x 76.50
@@ -32,3 +37,13 @@ expect_total L C 7020000.00
 
 # 30,000 kiln loads: 15 + 90,000 x 16 + 45,000 x (28 + 42) + 30,000 x 70 + 35 + 50
 expect_total M:barra M:camelia 6690100.00
+
+# A picture whose 45,000 patterns have two tiles each, so that no load has room for a second pattern:
+# 15 + 90,000 x (16 + 1) + 45,000 x (70 + 2)
+awk 'BEGIN {
+  for (tile = 0; tile < 90000; tile++) printf "M:p%d%s", tile / 2, tile % 300 == 299 ? "\n" : " "
+}' > map
+awk '{ print } /"patterns"/ {
+  for (n = 0; n < 45000; n++) printf "\"p%d\": { \"replica\": 1, \"color_trial\": 2 },\n", n
+}' "$rates" > many_patterns
+expect_quote "many patterns" many_patterns 4770015.00
