@@ -1,5 +1,5 @@
 // Prices each work area of a panel.
-import ./areas { Area, Method, is_whole_area, starts_at_first }
+import ./areas { Area, Method, is_valid_area, starts_at_first, takes_in_neighbors }
 import ./ceiling
 import ./kiln { Replica }
 import ./money { Price }
@@ -26,7 +26,12 @@ pub spec fn charges_each_step_once(quoted: [AreaQuote], panel: Panel, rates: Rat
 
 // Each damaged tile is in one area, with all its neighbors that are worked on in the same way.
 pub spec fn keeps_neighbors_together(quoted: [AreaQuote], panel: Panel) -> Bool {
-  (every area in quoted { is_whole_area(panel, area.method, area.tiles) })
+  (every area in quoted { is_valid_area(panel, area.method, area.tiles) })
+    and (every area in quoted {
+      every other in quoted {
+        if area.method == other.method { takes_in_neighbors(area.tiles, other.tiles) }
+      }
+    })
     and every tile: Position {
       quoted.sum(area => area.tiles.count_of(tile))
         == if panel.at(tile).needs_work() { 1 } else { 0 }

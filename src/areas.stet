@@ -1,20 +1,11 @@
 // Groups neighboring damaged tiles into work areas, each of which is set up once.
 import graph
-import ./panel { Panel, Position }
+import ./panel { Condition, Panel, Position }
 
 pub type Method = lifted | in_place
 
 // The tiles are in order outward from the first.
 pub data Area { method: Method, tiles: List<Position> }
-
-// How the tile at this position is worked on, or none if it needs no work.
-pub fn method_at(panel: Panel, position: Position) -> Method? {
-  claim (result is none) == not panel.at(position).needs_work()
-  claim (result == :lifted) == panel.at(position).is_loose()
-
-  condition = panel.at(position)
-  if condition.is_loose() { :lifted } else if condition.needs_work() { :in_place } else { none }
-}
 
 // Tiles touch along an edge. A corner isn't enough to lift two together.
 pub spec fn touch(a: Position, b: Position) -> Bool {
@@ -22,19 +13,45 @@ pub spec fn touch(a: Position, b: Position) -> Bool {
     or (a.column == b.column and (a.row == b.row + 1 or b.row == a.row + 1))
 }
 
-// Whether these tiles are one whole patch: all are worked on by this method, each is joined to the
-// first, and no tile that could join them is left out.
-pub spec fn is_whole_area(panel: Panel, method: Method, tiles: [Position]) -> Bool {
-  tiles.size > 0
-    and (every tile in tiles { method_at(panel, tile) == method })
-    and (every i in 1..tiles.size {
-      any j in 0..i { touch(tiles[j], tiles[i]) }
-    })
+pub spec fn is_loose_or_gap(condition: Condition) -> Bool {
+  condition.is_loose() or condition is :gap(_)
+}
+
+// Whether there's a first tile, and each of the others is joined to it.
+pub spec fn are_joined(tiles: [Position]) -> Bool {
+  tiles.size > 0 and every i in 1..tiles.size {
+    any j in 0..i { touch(tiles[j], tiles[i]) }
+  }
+}
+
+// A lifted area has a loose tile and no firm one, and every loose tile or gap that touches it.
+pub spec fn is_loose_patch(panel: Panel, tiles: [Position]) -> Bool {
+  (any tile in tiles { panel.at(tile).is_loose() })
+    and (every tile in tiles { is_loose_or_gap(panel.at(tile)) })
     and every tile in tiles {
       every other: Position {
-        if touch(tile, other) and method_at(panel, other) == method { tiles.has(other) }
+        if touch(tile, other) and is_loose_or_gap(panel.at(other)) { tiles.has(other) }
       }
     }
+}
+
+// Whether these tiles are in one piece, and may be worked on by this method.
+pub spec fn is_valid_area(panel: Panel, method: Method, tiles: [Position]) -> Bool {
+  are_joined(tiles) and match method {
+    :lifted => is_loose_patch(panel, tiles)
+    :in_place => every tile in tiles {
+      panel.at(tile).needs_work() and not panel.at(tile).is_loose()
+    }
+  }
+}
+
+// Whether an area leaves out none of these other tiles that touches it.
+pub spec fn takes_in_neighbors(tiles: [Position], others: [Position]) -> Bool {
+  every tile in tiles {
+    every other in others {
+      if touch(tile, other) { tiles.has(other) }
+    }
+  }
 }
 
 // Whether no tile comes before the first one, in reading order.
@@ -44,7 +61,12 @@ pub spec fn starts_at_first(tiles: [Position]) -> Bool {
 
 // Returns the areas in the reading order of their first tiles.
 pub fn find(panel: Panel) -> List<Area> {
-  claim every area in result { is_whole_area(panel, area.method, area.tiles) }
+  claim every area in result { is_valid_area(panel, area.method, area.tiles) }
+  claim every area in result {
+    every other in result {
+      if area.method == other.method { takes_in_neighbors(area.tiles, other.tiles) }
+    }
+  }
 
   // Each damaged tile is in exactly one area.
   claim every position: Position {
@@ -61,18 +83,19 @@ pub fn find(panel: Panel) -> List<Area> {
 
   var areas = List<Area>(), placed = Set<Position>()
   damaged = panel.damaged()
+  lifted_gaps = gaps_among_loose_tiles(panel, damaged)
   for index, start in damaged {
     invariant every earlier in damaged[..index] { placed.has(earlier) }
     invariant every tile in placed { panel.at(tile).needs_work() }
     invariant every area in areas { area.tiles.size > 0 and damaged[..index].has(area.tiles[0]) }
-    invariant splits_no_area(panel, placed)
+    invariant splits_no_area(panel, lifted_gaps, placed)
     invariant every position: Position {
       areas.sum(area => area.tiles.count_of(position)) == if placed.has(position) { 1 } else { 0 }
     }
 
     if placed.has(start) { continue }
-    area = area_around(panel, start)
-    proof area_is_new(panel, placed, area, area.tiles.size)
+    area = area_around(panel, lifted_gaps, start)
+    proof area_is_new(panel, lifted_gaps, placed, area, area.tiles.size)
     prove every tile in area.tiles { damaged[index..].has(tile) }
     prove starts_at_first(area.tiles)
     placed.extend(area.tiles)
@@ -83,23 +106,61 @@ pub fn find(panel: Panel) -> List<Area> {
   areas
 }
 
-spec fn splits_no_area(panel: Panel, placed: Set<Position>) -> Bool {
+// Finds the gaps that reach a loose tile edge to edge, directly or through other gaps.
+fn gaps_among_loose_tiles(panel: Panel, damaged: [Position]) -> Set<Position> {
+  starts = damaged.filter(tile => {
+    panel.at(tile) is :gap(_) and neighbors(tile).any(other => panel.at(other).is_loose())
+  })
+
+  graph.reachable(starts, gap => neighbors(gap).filter(other => panel.at(other) is :gap(_)))
+}
+
+// How the tile at this position is worked on, or none if it needs no work.
+fn method_at(panel: Panel, lifted_gaps: Set<Position>, position: Position) -> Method? {
+  claim (result is none) == not panel.at(position).needs_work()
+
+  condition = panel.at(position)
+  if condition.is_loose() or (condition is :gap(_) and lifted_gaps.has(position)) { return :lifted }
+  if condition.needs_work() { :in_place } else { none }
+}
+
+// Whether these tiles are one whole patch: all are worked on by this method, each is joined to the
+// first, and no tile that could join them is left out.
+spec fn is_whole_area(panel: Panel, lifted_gaps: Set<Position>, area: Area) -> Bool {
+  are_joined(area.tiles)
+    and (every tile in area.tiles { method_at(panel, lifted_gaps, tile) == area.method })
+    and every tile in area.tiles {
+      every other: Position {
+        if touch(tile, other) and method_at(panel, lifted_gaps, other) == area.method {
+          area.tiles.has(other)
+        }
+      }
+    }
+}
+
+spec fn splits_no_area(panel: Panel, lifted_gaps: Set<Position>, placed: Set<Position>) -> Bool {
   every tile: Position, other: Position {
     if placed.has(tile)
         and touch(tile, other)
-        and method_at(panel, other) == method_at(panel, tile) {
+        and method_at(panel, lifted_gaps, other) == method_at(panel, lifted_gaps, tile) {
       placed.has(other)
     }
   }
 }
 
 // If an area's first tile hasn't been placed, none of its first `count` tiles has.
-proof fn area_is_new(panel: Panel, placed: Set<Position>, area: Area, count: Int) {
-  require is_whole_area(panel, area.method, area.tiles), splits_no_area(panel, placed)
+proof fn area_is_new(
+  panel: Panel,
+  lifted_gaps: Set<Position>,
+  placed: Set<Position>,
+  area: Area,
+  count: Int,
+) {
+  require is_whole_area(panel, lifted_gaps, area), splits_no_area(panel, lifted_gaps, placed)
   require not placed.has(area.tiles[0]), 0 <= count <= area.tiles.size
   claim every i in 0..count { not placed.has(area.tiles[i]) }
 
-  if count > 0 { area_is_new(panel, placed, area, count - 1) }
+  if count > 0 { area_is_new(panel, lifted_gaps, placed, area, count - 1) }
 }
 
 // Areas that don't overlap have no more tiles than the list that they're taken from.
@@ -126,23 +187,27 @@ proof fn tiles_add_up(areas: [Area]) {
   if areas.size > 0 { tiles_add_up(areas[..areas.size - 1]) }
 }
 
-fn area_around(panel: Panel, start: Position) -> Area {
-  claim is_whole_area(panel, result.method, result.tiles)
+fn area_around(panel: Panel, lifted_gaps: Set<Position>, start: Position) -> Area {
+  claim is_whole_area(panel, lifted_gaps, result)
   claim result.tiles[0] == start
   claim every position: Position { result.tiles.count_of(position) <= 1 }
 
-  method = method_at(panel, start) else panic("an area starts at a damaged tile")
-  tiles = graph.reachable([start], tile => neighbors_worked_by(panel, method, tile)).keys()
-  prove every tile in tiles { method_at(panel, tile) == method }
-  prove every tile in tiles { neighbors_worked_by(panel, method, tile) returns _ }
+  method = method_at(panel, lifted_gaps, start) else panic("an area starts at a damaged tile")
+  tiles =
+    graph.reachable([start], tile => neighbors_worked_by(panel, lifted_gaps, method, tile)).keys()
+  prove every tile in tiles { method_at(panel, lifted_gaps, tile) == method }
   prove every tile in tiles {
-    every next in neighbors_worked_by(panel, method, tile) { tiles.has(next) }
+    neighbors_worked_by(panel, lifted_gaps, method, tile) returns _
+  }
+
+  prove every tile in tiles {
+    every next in neighbors_worked_by(panel, lifted_gaps, method, tile) { tiles.has(next) }
   }
 
   prove every tile in tiles {
     every other: Position {
-      if touch(tile, other) and method_at(panel, other) == method {
-        neighbors_worked_by(panel, method, tile).has(other)
+      if touch(tile, other) and method_at(panel, lifted_gaps, other) == method {
+        neighbors_worked_by(panel, lifted_gaps, method, tile).has(other)
       }
     }
   }
@@ -150,18 +215,25 @@ fn area_around(panel: Panel, start: Position) -> Area {
   Area { method, tiles }
 }
 
-fn neighbors_worked_by(panel: Panel, method: Method, tile: Position) -> List<Position> {
+fn neighbors_worked_by(
+  panel: Panel,
+  lifted_gaps: Set<Position>,
+  method: Method,
+  tile: Position,
+) -> List<Position> {
   claim every other: Position {
-    result.has(other) == (touch(tile, other) and method_at(panel, other) == method)
+    result.has(other) == (touch(tile, other) and method_at(panel, lifted_gaps, other) == method)
   }
 
+  neighbors(tile).filter(neighbor => method_at(panel, lifted_gaps, neighbor) == method)
+}
+
+fn neighbors(tile: Position) -> [Position; 4] {
   Position { row, column } = tile
-  neighbors = [
+  [
     Position { row: row - 1, column },
     Position { row, column: column - 1 },
     Position { row, column: column + 1 },
     Position { row: row + 1, column },
   ]
-
-  neighbors.filter(neighbor => method_at(panel, neighbor) == method)
 }

@@ -20,8 +20,21 @@ test "two arms that only meet further down are one area" {
   expect areas_of("L . L\nL L L") == ["lifted r1c1 r1c3 r2c1 r2c2 r2c3"]
 }
 
-test "firm tiles and gaps are worked in place, and don't link loose ones" {
-  expect areas_of("L C M:barra L") == ["lifted r1c1", "in_place r1c2 r1c3", "lifted r1c4"]
+test "a firm tile is worked in place, and connects nothing to a lifted area" {
+  expect areas_of("L C M:barra L") == ["lifted r1c1", "in_place r1c2", "lifted r1c3 r1c4"]
+  expect areas_of("L C M:barra") == ["lifted r1c1", "in_place r1c2 r1c3"]
+}
+
+test "a gap reaches a loose tile through other gaps, whichever way they wind" {
+  expect areas_of("M:a . L\nM:a M:b M:a") == ["lifted r1c1 r1c3 r2c1 r2c2 r2c3"]
+}
+
+test "a gap that only meets a loose patch at a corner is worked in place" {
+  expect areas_of("L M:a .\n. . M:a") == ["lifted r1c1 r1c2", "in_place r2c3"]
+}
+
+test "a gap that reaches no loose tile still joins firm ones" {
+  expect areas_of("C M:a G L") == ["in_place r1c1 r1c2 r1c3", "lifted r1c4"]
 }
 
 test "a caller's rows may differ in length" {

@@ -1,6 +1,7 @@
 // The rules from a whole map to its quote. They're stated on the map's own words, so they don't
 // depend on how the code reads a word, or on what it makes of a tile's condition.
 import ./area_quotes { replicas_charged }
+import ./areas { touch }
 import ./damage_map
 import ./kiln { places_for }
 import ./map_meaning { has_mark, pattern_in, rows_in, stands_for, word_at }
@@ -15,6 +16,12 @@ pub proof fn quote_follows_the_map(map: Str, rates: Rates) {
   claim if damage_map.parse(map) returns panel and quote.price(panel, rates) returns priced {
     every tile: Position {
       is_priced_as_marked(priced, tile, word_at(rows, tile), rates.steps)
+    }
+  }
+
+  claim if damage_map.parse(map) returns panel and quote.price(panel, rates) returns priced {
+    every area in priced.areas {
+      if area.method is :lifted { is_lifted_as_marked(area.tiles, rows) }
     }
   }
 
@@ -58,10 +65,23 @@ spec fn calls_for(word: [u8], treatment: Text, steps: Steps) -> Bool {
     or (has_mark(word, 'L') and steps.loose.has(treatment))
 }
 
-// A dot is in no area. Any other tile is in one, which is lifted just if the tile has an L.
+// A dot is in no area, and any other tile is in one. Unless it's an M, that area is lifted just if
+// the tile has an L.
 spec fn is_worked_as_marked(priced: Quote, tile: Position, word: [u8]) -> Bool {
   priced.areas.sum(area => area.tiles.count_of(tile)) == (if word == "." { 0 } else { 1 })
     and every area in priced.areas {
-      if area.tiles.has(tile) { (area.method is :lifted) == has_mark(word, 'L') }
+      if area.tiles.has(tile) and not has_mark(word, 'M') {
+        (area.method is :lifted) == has_mark(word, 'L')
+      }
     }
+}
+
+// A lifted area has an L, and every L or M that shares an edge with one of its tiles.
+spec fn is_lifted_as_marked(tiles: [Position], rows: [[[u8]]]) -> Bool {
+  (any tile in tiles { has_mark(word_at(rows, tile), 'L') }) and every tile in tiles {
+    every other: Position {
+      word = word_at(rows, other)
+      if touch(tile, other) and (has_mark(word, 'L') or has_mark(word, 'M')) { tiles.has(other) }
+    }
+  }
 }

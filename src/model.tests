@@ -39,18 +39,40 @@ data Terms {
 
 data Totals { areas: List<Int>, loads: Int, trials: Int, minimums: Int, total: Int }
 
+fn share_an_edge(a: Int, b: Int, width: Int) -> Bool {
+  (a / width - b / width).abs() + (a % width - b % width).abs() == 1
+}
+
+// Starts from the loose tiles, and adds any gap beside a lifted tile until there's none to add.
+fn lifted_flags(tiles: [Tile], width: Int) -> List<Bool> {
+  var is_lifted = tiles.map(tile => tile.marks.has('L')), has_changed = true
+  while has_changed {
+    has_changed = false
+    for a in 0..tiles.size {
+      for b in 0..tiles.size {
+        if tiles[a].marks == "M"
+            and not is_lifted[a]
+            and is_lifted[b]
+            and share_an_edge(a, b, width) {
+          is_lifted[a] = true
+          has_changed = true
+        }
+      }
+    }
+  }
+
+  is_lifted
+}
+
 // Gives each tile the lowest index in its area, by passing indexes between neighbors.
-fn area_labels(tiles: [Tile], width: Int) -> List<Int> {
+fn area_labels(tiles: [Tile], is_lifted: [Bool], width: Int) -> List<Int> {
   var labels = List.filled_by(tiles.size, i => i), has_changed = true
   while has_changed {
     has_changed = false
     for a in 0..tiles.size {
       for b in 0..tiles.size {
-        distance = (a / width - b / width).abs() + (a % width - b % width).abs()
-        are_alike = tiles[a] != :sound
-          and tiles[b] != :sound
-          and tiles[a].marks.has('L') == tiles[b].marks.has('L')
-        if distance == 1 and are_alike and labels[b] < labels[a] {
+        are_alike = tiles[a] != :sound and tiles[b] != :sound and is_lifted[a] == is_lifted[b]
+        if share_an_edge(a, b, width) and are_alike and labels[b] < labels[a] {
           labels[a] = labels[b]
           has_changed = true
         }
@@ -111,9 +133,10 @@ fn model(tiles: [Tile], width: Int, terms: Terms) -> Totals {
   }
 
   var areas = Map<Int, Int>()
-  for i, label in area_labels(tiles, width) {
+  is_lifted = lifted_flags(tiles, width)
+  for i, label in area_labels(tiles, is_lifted, width) {
     if tiles[i] == :sound { continue }
-    setup = if tiles[i].marks.has('L') { terms.lifted_setup } else { terms.in_place_setup }
+    setup = if is_lifted[i] { terms.lifted_setup } else { terms.in_place_setup }
     areas.get_or_insert(label, setup) += costs[i]
   }
 
@@ -190,6 +213,19 @@ test "a crowded panel's quote matches the model" (seed: u64, terms: Terms) {
     Tile.loose
   } else {
     Tile.all[rng.below(Tile.all.size)]
+  })
+
+  expect actual(tiles, 9, terms) == model(tiles, 9, terms)
+}
+
+// With few loose tiles among many gaps, some gaps are lifted from far away, and others aren't.
+test "a panel full of gaps matches the model" (seed: u64, terms: Terms) {
+  var rng = random.new(seed)
+  tiles = List.filled_by(7 * 9, _ => match rng.below(20) {
+    0 => Tile.loose
+    1..=10 => Tile.gap_in_field
+    11..=15 => Tile.cracked
+    else => Tile.sound
   })
 
   expect actual(tiles, 9, terms) == model(tiles, 9, terms)

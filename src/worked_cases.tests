@@ -29,6 +29,19 @@ fn Worked.loads(self) -> List<Text> {
     .map(lines => lines.map(line => line.trim()).join(", "))
 }
 
+fn Worked.plan(self) -> Text {
+  rows = @printed.lines().split_where(line => line.is_empty())[0][1..]
+  rows.map(row => row.words().list().join(" ")).join(" / ")
+}
+
+fn Worked.headings(self) -> List<Text> {
+  @printed.lines().filter(line => line.starts_with("Area ")).map(line => Text(line))
+}
+
+fn Worked.work(self, area: Int) -> Text {
+  @quote.areas[area - 1].treatments.map(line => "{line.tiles.size} {line.treatment}").join(", ")
+}
+
 test "two pairs take a load each" {
   worked = work_out("M:barra . M:barra . M:camelia . M:camelia")
   expect worked.loads() == ["barra: r1c1 r1c3", "camelia: r1c5 r1c7"]
@@ -58,4 +71,41 @@ test "a small batch goes back to an earlier load that has room" {
   expect worked.loads() == ["figura: r1c6 r1c7 r1c8, barra: r1c1", "camelia: r1c3 r1c4"]
   expect worked.area_totals() == [76.50, 201, 505.50]
   expect worked.quote.total == 958
+}
+
+test "gaps between loose tiles make one hole, with one setup" {
+  worked = work_out("L M:barra M:barra L")
+  expect worked.plan() == "1 1 1 1"
+  expect worked.headings() == ["Area 1: 4 tiles lifted"]
+  expect worked.quote.areas[0].setup == 60
+  expect worked.work(1) == "2 face, 2 lift, 4 clear mortar, 2 clean, 2 desalinate, 4 set"
+  expect worked.area_totals() == [295]
+  expect worked.quote.total == 398
+}
+
+test "a lifted gap no longer joins the firm tiles beside it" {
+  worked = work_out("C M:barra C\n. L .")
+  expect worked.plan() == "1 2 3 / . 2 ."
+  expect worked.headings()
+    == ["Area 1: 1 tile in place", "Area 2: 2 tiles lifted", "Area 3: 1 tile in place"]
+  expect worked.area_totals() == [57.50, 212.50, 57.50]
+  expect worked.quote.total == 436.50
+}
+
+test "neither a firm X nor a corner connects a gap to a loose tile" {
+  worked = work_out("L X:barra M:barra\n. M:barra .")
+  expect worked.plan() == "1 2 2 / . 2 ."
+  expect worked.headings() == ["Area 1: 1 tile lifted", "Area 2: 3 tiles in place"]
+  expect worked.area_totals() == [98.50, 229]
+  expect worked.quote.total == 436.50
+}
+
+test "an LX counts as loose, and an area may begin with a gap" {
+  worked = work_out("M:barra M:barra LX:camelia")
+  expect worked.plan() == "1 1 1"
+  expect worked.headings() == ["Area 1: 3 tiles lifted"]
+  expect worked.work(1) == "1 cut out, 3 clear mortar, 3 set"
+  expect worked.loads() == ["barra: r1c1 r1c2, camelia: r1c3"]
+  expect worked.area_totals() == [288]
+  expect worked.quote.total == 373
 }

@@ -38,6 +38,17 @@ expect_total L C 7020000.00
 # 30,000 kiln loads: 15 + 90,000 x 16 + 45,000 x (28 + 42) + 30,000 x 70 + 35 + 50
 expect_total M:barra M:camelia 6690100.00
 
+# Gaps join all the loose tiles: 60 + 45,000 x (38.50 + 16 + 28) + 15,000 x 70 + 35
+expect_total L M:barra 4762595.00
+
+# One loose tile in the last corner lifts every gap:
+# 60 + 38.50 + 89,999 x (16 + 28) + 30,000 x 70 + 35 + 74
+awk 'BEGIN {
+  for (tile = 1; tile < 90000; tile++) printf "M:barra%s", tile % 300 ? " " : "\n"
+  print "L"
+}' > map
+expect_quote "one loose tile" "$rates" 6060163.50
+
 # A picture whose 45,000 patterns have two tiles each, so that no load has room for a second pattern:
 # 15 + 90,000 x (16 + 1) + 45,000 x (70 + 2)
 awk 'BEGIN {
