@@ -88,6 +88,7 @@ pub fn find(panel: Panel) -> List<Area> {
     invariant every earlier in damaged[..index] { placed.has(earlier) }
     invariant every tile in placed { panel.at(tile).needs_work() }
     invariant every area in areas { area.tiles.size > 0 and damaged[..index].has(area.tiles[0]) }
+    invariant every area in areas { is_whole_area(panel, lifted_gaps, area) }
     invariant splits_no_area(panel, lifted_gaps, placed)
     invariant every position: Position {
       areas.sum(area => area.tiles.count_of(position)) == if placed.has(position) { 1 } else { 0 }
@@ -102,30 +103,115 @@ pub fn find(panel: Panel) -> List<Area> {
     areas.push(area)
   }
 
+  prove every area in areas { is_valid_area(panel, area.method, area.tiles) } by {
+    whole_area_is_valid(panel, lifted_gaps, area)
+  }
+
   proof areas_fit(areas, damaged)
   areas
 }
 
 // Finds the gaps that reach a loose tile edge to edge, directly or through other gaps.
 fn gaps_among_loose_tiles(panel: Panel, damaged: [Position]) -> Set<Position> {
-  starts = damaged.filter(tile => {
-    panel.at(tile) is :gap(_) and neighbors(tile).any(other => panel.at(other).is_loose())
-  })
+  proved require every tile: Position { damaged.has(tile) == panel.at(tile).needs_work() }
+  claim each_leads_to_a_loose_tile(panel, result.keys())
+  claim leaves_out_no_gap(panel, result)
+  claim never panics
 
-  graph.reachable(starts, gap => neighbors(gap).filter(other => panel.at(other) is :gap(_)))
+  starts = damaged.filter(tile => panel.at(tile) is :gap(_) and touches_loose_tile(panel, tile))
+  found = graph.reachable(starts, gap => gaps_beside(panel, gap))
+  prove every gap in found.keys() { panel.at(gap) is :gap(_) }
+  prove every gap in found.keys() { gaps_beside(panel, gap) returns _ }
+  prove every gap in found.keys() {
+    every next in gaps_beside(panel, gap) { found.has(next) }
+  }
+
+  prove every gap in found.keys() {
+    every other: Position {
+      if touch(gap, other) and panel.at(other) is :gap(_) { gaps_beside(panel, gap).has(other) }
+    }
+  }
+
+  found
+}
+
+fn gaps_beside(panel: Panel, tile: Position) -> List<Position> {
+  claim every other: Position {
+    result.has(other) == (touch(tile, other) and panel.at(other) is :gap(_))
+  }
+
+  neighbors(tile).filter(neighbor => panel.at(neighbor) is :gap(_))
+}
+
+fn touches_loose_tile(panel: Panel, tile: Position) -> Bool {
+  claim result == any other: Position { touch(tile, other) and panel.at(other).is_loose() }
+
+  neighbors(tile).any(neighbor => panel.at(neighbor).is_loose())
+}
+
+// Whether each of these is a gap that touches a loose tile, or else one of the gaps before it.
+spec fn each_leads_to_a_loose_tile(panel: Panel, gaps: [Position]) -> Bool {
+  every i, gap in gaps {
+    panel.at(gap) is :gap(_)
+      and ((any other: Position { touch(gap, other) and panel.at(other).is_loose() })
+        or any j in 0..i { touch(gap, gaps[j]) })
+  }
+}
+
+spec fn leaves_out_no_gap(panel: Panel, lifted_gaps: Set<Position>) -> Bool {
+  every tile: Position, other: Position {
+    if (panel.at(tile).is_loose() or lifted_gaps.has(tile))
+        and touch(tile, other)
+        and panel.at(other) is :gap(_) {
+      lifted_gaps.has(other)
+    }
+  }
+}
+
+proof fn whole_area_is_valid(panel: Panel, lifted_gaps: Set<Position>, area: Area) {
+  require each_leads_to_a_loose_tile(panel, lifted_gaps.keys()),
+    leaves_out_no_gap(panel, lifted_gaps)
+  require is_whole_area(panel, lifted_gaps, area)
+  claim is_valid_area(panel, area.method, area.tiles)
+
+  if area.method is :lifted and every tile in area.tiles { not panel.at(tile).is_loose() } {
+    no_gap_without_loose_tile(panel, lifted_gaps, area, lifted_gaps.keys().size)
+    prove lifted_gaps.has(area.tiles[0])
+  }
+}
+
+// A lifted area with no loose tile could have none of the first `count` lifted gaps either.
+proof fn no_gap_without_loose_tile(
+  panel: Panel,
+  lifted_gaps: Set<Position>,
+  area: Area,
+  count: Int,
+) {
+  require each_leads_to_a_loose_tile(panel, lifted_gaps.keys()),
+    0 <= count <= lifted_gaps.keys().size
+  require is_whole_area(panel, lifted_gaps, area), area.method is :lifted
+  require every tile in area.tiles { not panel.at(tile).is_loose() }
+  claim every i in 0..count { not area.tiles.has(lifted_gaps.keys()[i]) }
+
+  if count > 0 {
+    no_gap_without_loose_tile(panel, lifted_gaps, area, count - 1)
+  }
 }
 
 // How the tile at this position is worked on, or none if it needs no work.
 fn method_at(panel: Panel, lifted_gaps: Set<Position>, position: Position) -> Method? {
   claim (result is none) == not panel.at(position).needs_work()
+  claim (result == :lifted)
+    == (panel.at(position).is_loose()
+      or (panel.at(position) is :gap(_) and lifted_gaps.has(position)))
 
   condition = panel.at(position)
   if condition.is_loose() or (condition is :gap(_) and lifted_gaps.has(position)) { return :lifted }
   if condition.needs_work() { :in_place } else { none }
 }
 
-// Whether these tiles are one whole patch: all are worked on by this method, each is joined to the
-// first, and no tile that could join them is left out.
+// Whether an area is one whole patch: all its tiles are worked on by its method, each is joined to
+// the first, and no tile that could join them is left out.
 spec fn is_whole_area(panel: Panel, lifted_gaps: Set<Position>, area: Area) -> Bool {
   are_joined(area.tiles)
     and (every tile in area.tiles { method_at(panel, lifted_gaps, tile) == area.method })
@@ -188,9 +274,11 @@ proof fn tiles_add_up(areas: [Area]) {
 }
 
 fn area_around(panel: Panel, lifted_gaps: Set<Position>, start: Position) -> Area {
+  proved require panel.at(start).needs_work()
   claim is_whole_area(panel, lifted_gaps, result)
   claim result.tiles[0] == start
   claim every position: Position { result.tiles.count_of(position) <= 1 }
+  claim never panics
 
   method = method_at(panel, lifted_gaps, start) else panic("an area starts at a damaged tile")
   tiles =
@@ -229,6 +317,8 @@ fn neighbors_worked_by(
 }
 
 fn neighbors(tile: Position) -> [Position; 4] {
+  claim every other: Position { result.has(other) == touch(tile, other) }
+
   Position { row, column } = tile
   [
     Position { row: row - 1, column },

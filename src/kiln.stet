@@ -64,22 +64,127 @@ pub fn plan(orders: [Order], kiln: Kiln) -> List<Load> {
   }
 
   claim every load in result { load.is_shared_evenly() }
-
   claim wastes_no_firing(result, kiln)
   claim fires_patterns_together(result, kiln)
 
   // The sort is stable, so whole loads come first, and equal batches stay in the order of names.
   batches = batches_of(orders, kiln.capacity).sorted_by(batch => -batch.size)
   contents = pack(batches, kiln.capacity)
-  List.filled_by(contents.size, index => fill(index + 1, contents[index], kiln))
+  prove every pattern: Text {
+    count_holding(batches, pattern) <= count_for_pattern(batches, pattern).ceil_div(kiln.capacity)
+  }
+
+  prove every pattern: Text {
+    count_holding(contents, pattern) <= count_for_pattern(contents, pattern).ceil_div(kiln.capacity)
+  }
+
+  loads = List.filled_by(contents.size, index => fill(index + 1, contents[index], kiln))
+  prove every pattern: Text {
+    loads.sum(load => load.replicas.count(replica => replica.pattern == pattern))
+      == count_for_pattern(contents, pattern)
+  }
+
+  prove every pattern: Text {
+    loads.count(load => load.replicas.count(replica => replica.pattern == pattern) > 0)
+      == count_holding(contents, pattern)
+  }
+
+  loads
+}
+
+// These three count over batches, or over the contents of loads.
+spec fn count_for_tile(lists: [List<Order>], tile: Position) -> Int {
+  lists.sum(list => list.count(order => order.tile == tile))
+}
+
+spec fn count_for_pattern(lists: [List<Order>], pattern: Text) -> Int {
+  lists.sum(list => list.count(order => order.pattern == pattern))
+}
+
+spec fn count_holding(lists: [List<Order>], pattern: Text) -> Int {
+  lists.count(list => list.count(order => order.pattern == pattern) > 0)
 }
 
 // Cuts each pattern's orders into whole loads and what's left, in the order of the patterns' names.
 fn batches_of(orders: [Order], capacity: Capacity) -> List<List<Order>> {
-  groups = orders.sorted_by(order => order.pattern).group_by(order => order.pattern)
+  claim every batch in result { 1 <= batch.size <= capacity }
+  claim every batch in result {
+    every order in batch { orders.has(order) }
+  }
+
+  claim every tile: Position {
+    count_for_tile(result, tile) == orders.count(order => order.tile == tile)
+  }
+
+  claim every pattern: Text {
+    count_holding(result, pattern) <= count_for_pattern(result, pattern).ceil_div(capacity)
+  }
+
+  queue = orders.sorted_by(order => order.pattern)
+  groups = queue.group_by(order => order.pattern)
+  prove every tile: Position {
+    groups.entry_list().sum(it => it.value.count(order => order.tile == tile))
+      == orders.count(order => order.tile == tile)
+  } by {
+    sum_by_groups(queue, order => order.pattern, groups, order => Int(order.tile == tile))
+  }
+
+  prove every _, group in groups {
+    every order in group { orders.has(order) }
+  }
+
   var batches = List<List<Order>>()
-  for _, group in groups {
-    for batch in group.chunks(capacity) { batches.push(batch) }
+  for name, group in groups {
+    invariant every batch in batches {
+      every order in batch { orders.has(order) }
+    }
+
+    invariant every tile: Position {
+      count_for_tile(batches, tile)
+          + _rest.entry_list().sum(it => it.value.count(order => order.tile == tile))
+        == orders.count(order => order.tile == tile)
+    }
+
+    invariant every pattern: Text {
+      if _rest.has(pattern) {
+        count_holding(batches, pattern) == 0 and count_for_pattern(batches, pattern) == 0
+      }
+    }
+
+    invariant every pattern: Text {
+      count_holding(batches, pattern) <= count_for_pattern(batches, pattern).ceil_div(capacity)
+    }
+
+    batches.append(cut_into_batches(name, group, capacity))
+  }
+
+  batches
+}
+
+fn cut_into_batches(name: Text, group: [Order], capacity: Capacity) -> List<List<Order>> {
+  proved require every order in group { order.pattern == name }
+  claim every batch in result { 1 <= batch.size <= capacity }
+  claim every batch in result {
+    every order in batch { group.has(order) }
+  }
+
+  claim every tile: Position {
+    count_for_tile(result, tile) == group.count(order => order.tile == tile)
+  }
+
+  claim every pattern: Text {
+    count_for_pattern(result, pattern) == if pattern == name { group.size } else { 0 }
+  }
+
+  claim every pattern: Text {
+    count_holding(result, pattern) == if pattern == name { result.size } else { 0 }
+  }
+
+  claim result.size == group.size.ceil_div(capacity)
+
+  batches = group.chunks(capacity).map(batch => copy batch)
+  prove every pattern: Text {
+    count_for_pattern(batches, pattern) == group.count(order => order.pattern == pattern)
   }
 
   batches
@@ -87,14 +192,56 @@ fn batches_of(orders: [Order], capacity: Capacity) -> List<List<Order>> {
 
 // Puts each batch into the first load that has room for all of it, or else begins a new load.
 fn pack(batches: [List<Order>], capacity: Capacity) -> List<List<Order>> {
+  proved require every batch in batches { 1 <= batch.size <= capacity }
+  claim every load in result { 1 <= load.size <= capacity }
+  claim every j in 0..result.size {
+    every i in 0..j { result[i].size + result[j].size > capacity }
+  }
+
+  claim every load in result {
+    every order in load {
+      any batch in batches { batch.has(order) }
+    }
+  }
+
+  claim every tile: Position {
+    count_for_tile(result, tile) == count_for_tile(batches, tile)
+  }
+
+  claim every pattern: Text {
+    count_for_pattern(result, pattern) == count_for_pattern(batches, pattern)
+  }
+
+  claim every pattern: Text {
+    count_holding(result, pattern) <= count_holding(batches, pattern)
+  }
+
   var loads = List<List<Order>>(), at = 0, last_size = 0
-  for batch in batches {
+  for index, batch in batches {
+    invariant 0 <= at <= loads.size and every i in 0..at { loads[i].size + last_size > capacity }
+    invariant every tile: Position {
+      count_for_tile(loads, tile) == count_for_tile(batches[..index], tile)
+    }
+
+    invariant every pattern: Text {
+      count_for_pattern(loads, pattern) == count_for_pattern(batches[..index], pattern)
+    }
+
+    invariant every pattern: Text {
+      count_holding(loads, pattern) <= count_holding(batches[..index], pattern)
+    }
+
     // The loads that had no room for the last batch have none for one as large. Skipping them keeps
     // a job with many patterns from taking quadratic time.
     if batch.size < last_size { at = 0 }
     last_size = batch.size
 
-    while at < loads.size and loads[at].size + batch.size > capacity { at += 1 }
+    while at < loads.size and loads[at].size + batch.size > capacity {
+      invariant every i in 0..at { loads[i].size + batch.size > capacity }
+
+      at += 1
+    }
+
     if at < loads.size { loads[at].extend(batch) } else { loads.push(batch) }
   }
 
@@ -133,6 +280,11 @@ fn fill(number: Int, batch: [Order], kiln: Kiln) -> Load {
   claim every tile: Position {
     result.replicas.count(replica => replica.tile == tile)
       == batch.count(order => order.tile == tile)
+  }
+
+  claim every pattern: Text {
+    result.replicas.count(replica => replica.pattern == pattern)
+      == batch.count(order => order.pattern == pattern)
   }
 
   shares =
