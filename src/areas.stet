@@ -86,7 +86,6 @@ pub fn find(panel: Panel) -> List<Area> {
   lifted_gaps = gaps_among_loose_tiles(panel, damaged)
   for index, start in damaged {
     invariant every earlier in damaged[..index] { placed.has(earlier) }
-    invariant every tile in placed { panel.at(tile).needs_work() }
     invariant every area in areas { area.tiles.size > 0 and damaged[..index].has(area.tiles[0]) }
     invariant every area in areas { is_whole_area(panel, lifted_gaps, area) }
     invariant splits_no_area(panel, lifted_gaps, placed)
@@ -98,7 +97,6 @@ pub fn find(panel: Panel) -> List<Area> {
     area = area_around(panel, lifted_gaps, start)
     proof area_is_new(panel, lifted_gaps, placed, area, area.tiles.size)
     prove every tile in area.tiles { damaged[index..].has(tile) }
-    prove starts_at_first(area.tiles)
     placed.extend(area.tiles)
     areas.push(area)
   }
@@ -176,7 +174,6 @@ proof fn whole_area_is_valid(panel: Panel, lifted_gaps: Set<Position>, area: Are
 
   if area.method is :lifted and every tile in area.tiles { not panel.at(tile).is_loose() } {
     no_gap_without_loose_tile(panel, lifted_gaps, area, lifted_gaps.keys().size)
-    prove lifted_gaps.has(area.tiles[0])
   }
 }
 

@@ -70,9 +70,6 @@ pub fn plan(orders: [Order], kiln: Kiln) -> List<Load> {
   // The sort is stable, so whole loads come first, and equal batches stay in the order of names.
   batches = batches_of(orders, kiln.capacity).sorted_by(batch => -batch.size)
   contents = pack(batches, kiln.capacity)
-  prove every pattern: Text {
-    count_holding(batches, pattern) <= count_for_pattern(batches, pattern).ceil_div(kiln.capacity)
-  }
 
   prove every pattern: Text {
     count_holding(contents, pattern) <= count_for_pattern(contents, pattern).ceil_div(kiln.capacity)
@@ -82,11 +79,6 @@ pub fn plan(orders: [Order], kiln: Kiln) -> List<Load> {
   prove every pattern: Text {
     loads.sum(load => load.replicas.count(replica => replica.pattern == pattern))
       == count_for_pattern(contents, pattern)
-  }
-
-  prove every pattern: Text {
-    loads.count(load => load.replicas.count(replica => replica.pattern == pattern) > 0)
-      == count_holding(contents, pattern)
   }
 
   loads
@@ -236,11 +228,7 @@ fn pack(batches: [List<Order>], capacity: Capacity) -> List<List<Order>> {
     if batch.size < last_size { at = 0 }
     last_size = batch.size
 
-    while at < loads.size and loads[at].size + batch.size > capacity {
-      invariant every i in 0..at { loads[i].size + batch.size > capacity }
-
-      at += 1
-    }
+    while at < loads.size and loads[at].size + batch.size > capacity { at += 1 }
 
     if at < loads.size { loads[at].extend(batch) } else { loads.push(batch) }
   }
