@@ -20,16 +20,9 @@ None.
   lifted area.
 - A tile that's beyond repair gets only the `beyond_repair` steps, even if it's loose.
 - A map holds one panel, so a blank line separates nothing.
-- A gap that reaches a loose tile edge to edge, directly or through other gaps, is in that tile's lifted
-  area, and joins the loose tiles that it touches. It connects no firm tiles.
 - Retouching an original needs no color trial, and a trial takes no place in the kiln.
-- Each pattern, in the order of their names, fills as many whole loads as it can, in reading order.
-  What's left of it is one batch. The batches go largest first, and equal ones by name, each into the
-  lowest numbered load that has room for all of it, or else a new one.
 - In the order of names, capitals come before small letters, and accented letters after both.
 - Loads are numbered as they're begun, and list their replicas in the order in which they went in.
-- A load costs the same however full it is. Its replicas share that equally, and the first ones pay
-  the odd cents.
 - Areas are numbered in the reading order of their first tiles, which may be gaps. Treatments and color
   trials are listed in the order of the rates. An area lists its replicas in the order of their
   patterns' names, and then its shares of loads by number.

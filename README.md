@@ -25,8 +25,10 @@ skipped.
 | `X:pattern` | Beyond repair, so it gets a replica of that pattern. `LX:pattern` is loose too, and a `C` or a `G` adds nothing. |
 | `M:pattern` | A gap where a tile is missing, which also gets a replica |
 
-Loose tiles that share an edge are one area, which is lifted. Other damaged tiles that share an edge
-are one area, which is worked in place. In a quote, `r3c5` is row 3 and column 5 from the top left.
+Loose tiles that share an edge are one area, which is lifted. It also takes in every gap that reaches
+one of them edge to edge, directly or through other gaps, so `L M:barra M:barra L` is one area with one
+setup. Firm tiles, which have no `L`, never join it. They and the other gaps are worked in place, and
+those that share an edge are one area. In a quote, `r3c5` is row 3 and column 5 from the top left.
 
 ## The rates
 Start from [example/rates.json](example/rates.json). Prices are in euros, to the cent.
@@ -39,6 +41,20 @@ Start from [example/rates.json](example/rates.json). Prices are in euros, to the
 | `patterns` | For each pattern, whose name is one word with no `#`, the price of one `replica` before firing, and of its `color_trial` |
 | `kiln` | Its `capacity` in tiles, and the price `per_load` |
 | `site_minimum` | Optionally, the least that a job costs |
+
+## The kiln
+No two firings give quite the same color, so a pattern is kept together even if that takes another
+load. Patterns may still share one.
+
+1. In the order of their names, the patterns each fill as many whole loads of their own as they can,
+   with their replicas in reading order.
+2. What's left of a pattern is one batch, which is never split. The batches go largest first, and equal
+   ones in the order of their names. Each goes into the lowest numbered load that has room for all of
+   it, or else begins a new load.
+
+This rule is used even where a cleverer packing would save a load. In a kiln for seven, batches of 3, 3,
+2, 2, 2 and 2 take three loads, though two could hold them. Any load may be part full, and costs the
+same. Its replicas share that equally, and the first ones in pay the odd cents.
 
 ## The library
 In another Stet project, run `stet add DIR studio/tilequote`, where DIR is this folder and `studio` is
@@ -64,10 +80,14 @@ each treatment, and `report_text` writes one out as the command does.
 - A tile is charged exactly once for each treatment that its damage requires, in its own area, and for
   no other.
 - A gap, or a tile marked beyond repair, is charged for one replica of its pattern. No other tile is.
-- Every replica has one place in a kiln load. No load is overfull, and only the last may be part full.
-  The shares that the areas pay for a load add up to its price, and are equal to within a cent.
-- Each damaged tile is in one area. An area is joined edge to edge, is all loose or all not, and
-  leaves out no neighbor of its kind. Areas are in the reading order of their first tiles.
+- Every replica has one place in a kiln load. No load is empty or overfull, and no two loads would fit
+  in the kiln together. The shares that the areas pay for a load add up to its price, and are equal to
+  within a cent.
+- A pattern is fired in as few loads as its own replicas need, so in one if they fit in one.
+- Each damaged tile is in one area. An area is joined edge to edge, and shares no edge with another
+  that's worked in the same way. Areas are in the reading order of their first tiles.
+- Every loose tile is in a lifted area. A lifted area has a loose tile and no firm one, and has every
+  loose tile or gap that shares an edge with one of its tiles.
 - Each pattern that has a replica has one color trial, and no other pattern has any.
 - An area's total is one setup, its treatments and its replicas with their firing, at the given rates.
   The quote's total is the sum of its parts, and a minimum adds just what's short.
@@ -81,7 +101,8 @@ thousand treatments and a thousand patterns at a million euros each, are well wi
 **From the map to the quote.** `parse_map` accepts just the maps that are described above, and
 reads each word as the tile in its own row and column. For a whole map, a tile's word decides its
 charges: an `X` or an `M` gets one replica of the pattern that it names, and nothing else gets any. It
-gets just the steps that its marks call for, and is lifted just if it has an `L`. These claims
+gets just the steps that its marks call for, and unless it's an `M`, is lifted just if it has an `L`.
+A lifted area has an `L`, and every `L` or `M` that shares an edge with it. These claims
 (src/map_to_quote.stet) are stated on the map's text, and not on what the code makes of it.
 `parse_rates` accepts no pattern whose name a map would cut short.
 
@@ -98,11 +119,12 @@ takes, or that it ends.
 - Reading the rates from JSON, and that valid rates are accepted.
 - The report's text: its wording and order, the working beside each amount, its columns, the plan of
   the areas and the list of kiln loads. So is that writing it out never panics.
-- The order in which replicas are loaded into the kiln, and that the first ones pay the odd cents.
+- That the kiln is filled by the two steps above: which load a replica goes into, its place there, and
+  that the first ones pay the odd cents.
 - The messages, the exit codes 1 and 2, and that the command prints a quote for every valid job.
 
 Apart from examples, whole quotes for generated panels and rates are compared with an independent
-model. For generated jobs with up to 30 treatments and 20 patterns, the printed quote is compared with
-a plain version, and is added up again from its text. The built command is run on panels of 90,000
-tiles, and with a closed pipe, a closed output and a full disk. The library is added to a new
-project, which runs the example above.
+model. For generated jobs with up to 30 treatments and 20 patterns, the kiln's loads and the printed
+quote are compared with plain versions, and the quote is added up again from its text. The built
+command is run on panels of 90,000 tiles, one of them with 45,000 patterns, and with a closed pipe, a
+closed output and a full disk. The library is added to a new project, which runs the example above.
