@@ -5,15 +5,22 @@ None.
 
 ## Rules that must always hold
 1. A tile is charged for each treatment at most once, even when several defects require it.
-2. Every tile gets all the steps that its damage requires, and no others.
+2. Every tile that's quoted gets all the steps that its damage requires, and no others.
 3. An original is priced for replacement only when I mark it beyond repair.
 4. Every replica has one place in a paid kiln load. No load is empty or holds more than my kiln does,
-   and no two loads would fit in it together.
+   and no two loads would fit in it together, unless they're in different stages.
 5. Loose tiles that touch are lifted together, and each area pays for one setup.
 6. The quote adds up to the cent, with color trials and site minimums apart from the areas.
 7. A pattern is fired in as few loads as its own replicas need, so in one if they fit in one.
 8. A loose tile or a gap that shares an edge with a tile of a lifted area is in that area. Every lifted
    area has a loose tile, and no firm one.
+9. An area's setup and treatments are charged once, in its own stage, just as in the ordinary quote. An
+   area in no stage is charged nothing.
+10. Every replica for a quoted area is charged once, and has one place in a load that's paid in its own
+    stage or earlier. A pattern has one trial, and is fired in that trial's stage, in as few loads as
+    its quoted replicas need.
+11. Each stage adds up to the cent, and the stages add up to the total. One stage with every area costs
+    what the ordinary quote does.
 
 ## Other rules
 - A gap is a whole missing tile, so it always gets a replica. It gets just the `gap` steps, even in a
@@ -38,3 +45,9 @@ None.
   repeated field in the rates, and a pattern on the map that the rates don't price.
 - A map that isn't UTF-8 counts as a file that can't be read, and so do such rates.
 - No tax is added.
+- A stage's value is read before the files, so a malformed one or a backward range exits with 2 even if
+  the map is wrong too. Its areas are checked only once the map and the rates have passed.
+- An area's number is just digits, and may have leading zeros. A range may be one area, as in `2-2`.
+- When two stages have the same area, the later one is named as wrong.
+- A job whose ordinary quote is too large to add up is refused in stages too.
+- A program that gives the library no stages gets a total of nothing, with every area not quoted.
