@@ -192,6 +192,16 @@ fn price_one(
   }
 }
 
+// Gives the number of each tile's area.
+pub fn numbers_by_tile(quoted: [AreaQuote]) -> Map<Position, Int> {
+  var numbers = Map<Position, Int>()
+  for index, area in quoted {
+    for tile in area.tiles { numbers[tile] = index + 1 }
+  }
+
+  numbers
+}
+
 fn replicas_among(tiles: [Position], replicas: Map<Position, Replica>) -> List<Replica> {
   proved require every tile, replica in replicas { replica.tile == tile }
   claim result.size <= tiles.size

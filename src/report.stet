@@ -73,11 +73,7 @@ pub fn text(panel: Panel, quote: Quote) -> Text {
 
 // Draws the panel with each damaged tile's area number.
 fn plan(panel: Panel, areas: [AreaQuote]) -> Text {
-  var numbers = Map<Position, Int>()
-  for index, area in areas {
-    for tile in area.tiles { numbers[tile] = index + 1 }
-  }
-
+  numbers = area_quotes.numbers_by_tile(areas)
   width = "{areas.size}".size
   var drawing = ""
   for row, conditions in panel.rows {
