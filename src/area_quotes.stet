@@ -175,13 +175,7 @@ fn price_one(
   )
   prove own_replicas.sum(it => it.price.units) + own_replicas.sum(it => it.firing.units)
     <= area.tiles.size * ceiling.for_replica(rates)
-  total = money.total([
-    setup,
-    money.total(lines.map(line => line.amount)),
-    money.total(own_replicas.map(replica => replica.price)),
-    money.total(own_replicas.map(replica => replica.firing)),
-  ])
-
+  total = total_of(setup, lines, own_replicas)
   AreaQuote {
     method: area.method,
     tiles: area.tiles,
@@ -190,6 +184,21 @@ fn price_one(
     replicas: own_replicas,
     total,
   }
+}
+
+// The same setup and treatments, with only those of these replicas that are for its tiles.
+internal fn AreaQuote.with_replicas(self, replicas: Map<Position, Replica>) -> AreaQuote {
+  own_replicas = replicas_among(@tiles, replicas)
+  AreaQuote { ..self, total: total_of(@setup, @treatments, own_replicas), replicas: own_replicas }
+}
+
+fn total_of(setup: Price, lines: [Line], replicas: [Replica]) -> Price {
+  money.total([
+    setup,
+    money.total(lines.map(line => line.amount)),
+    money.total(replicas.map(replica => replica.price)),
+    money.total(replicas.map(replica => replica.firing)),
+  ])
 }
 
 // Gives the number of each tile's area.

@@ -12,6 +12,19 @@ pub fn random_job(seed: u64) -> Job {
   Job { map: random_map(edit rng, rates.patterns.keys()), rates, rates_json: json_for(rates) }
 }
 
+// Deals the areas out, in no order, to up to six stages. Some may be left in none.
+pub fn random_stages(seed: u64, area_count: Size) -> List<List<Int>> {
+  var rng = random.new(seed), numbers = List.filled_by(area_count, index => index + 1)
+  rng.shuffle(edit numbers)
+  var stages = List.filled(1 + rng.below(6), List<Int>())
+  left_out_in_four = rng.below(3)
+  for number in numbers {
+    if rng.below(4) >= left_out_in_four { stages[rng.below(stages.size)].push(number) }
+  }
+
+  stages.filter(areas => not areas.is_empty())
+}
+
 // Prices are of all lengths, and some are nothing.
 fn random_price(edit rng: Rng) -> Price { Euros.units(rng.below(10.pow(rng.below(8)))) }
 

@@ -52,9 +52,9 @@ pub spec fn fires_patterns_together(loads: [Load], kiln: Kiln) -> Bool {
 }
 
 // No two firings give quite the same color, so a pattern is kept together even if that takes
-// another load.
-pub fn plan(orders: [Order], kiln: Kiln) -> List<Load> {
-  claim every index, load in result { load.is_paid_and_fits(index + 1, kiln) }
+// another load. The loads' numbers run on from those that were fired before.
+pub fn plan(orders: [Order], kiln: Kiln, fired_before: Size = 0) -> List<Load> {
+  claim every index, load in result { load.is_paid_and_fits(fired_before + index + 1, kiln) }
   claim every tile: Position {
     places_for(result, tile) == orders.count(order => order.tile == tile)
   }
@@ -75,7 +75,8 @@ pub fn plan(orders: [Order], kiln: Kiln) -> List<Load> {
     count_holding(contents, pattern) <= count_for_pattern(contents, pattern).ceil_div(kiln.capacity)
   }
 
-  loads = List.filled_by(contents.size, index => fill(index + 1, contents[index], kiln))
+  loads =
+    List.filled_by(contents.size, index => fill(fired_before + index + 1, contents[index], kiln))
   prove every pattern: Text {
     loads.sum(load => load.replicas.count(replica => replica.pattern == pattern))
       == count_for_pattern(contents, pattern)

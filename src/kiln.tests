@@ -29,7 +29,7 @@ fn packed(capacity: Capacity, counts: [Size]) -> List<Text> {
 }
 
 // Follows the restorer's two steps to the letter, and shares no code with `plan`.
-fn plain_loads(orders: [Order], capacity: Int) -> List<List<Position>> {
+pub fn plain_loads(orders: [Order], capacity: Int) -> List<List<Position>> {
   var loads = List<List<Position>>(), left_over = List<List<Position>>()
   for name in Set.of(orders.map(order => order.pattern)).keys().sorted() {
     var batch = List<Position>()

@@ -69,6 +69,11 @@ fn parse_number(text: Str) -> Int {
   text.parse_digits(10) else fail Reason.number_too_large
 }
 
+// Takes each stage as a list of areas' numbers.
+pub fn by_numbers(stages: [List<Int>]) -> List<Choice> {
+  stages.map(areas => Choice.numbered(areas.map(area => Range { first: area, last: area })))
+}
+
 // `methods` says how each area of the ordinary quote is worked on.
 pub fn assign(choices: [Choice], methods: [Method]) -> Schedule {
   var schedule = Map<Int, Int>(), rest_stage: Int? = none
