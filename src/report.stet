@@ -1,20 +1,28 @@
 // Writes a quote for a person to read.
+part staged_report
+
 import unicode
 import ./area_quotes { AreaQuote }
+import ./color_trials { ColorTrial }
 import ./kiln { Load, Replica }
-import ./minimums { TopUp }
+import ./minimums { TopUp, TreatmentMinimum }
 import ./money { Price }
 import ./panel { Panel, Position }
 import ./quote { Quote }
 import ./rates { Rates }
+import ./stage_quotes { MadeEarlier, Stage }
+import ./staged_quote { StagedQuote }
 
 // A line in the table of charges. A charge's `working` says how its amount was worked out.
 type Row =
   | blank
   | heading(Text)
   | charge(description: Text, working: Text, amount: Price)
+  | made_earlier(description: Text, count: Int, stage: Int)
   | area_total(Price)
+  | stage_total(stage: Int, amount: Price)
   | total(Price)
+  | in_one_stage(Price)
 
 // What a client gets by adding up the charges in these rows, in cents.
 spec fn charged(rows: [Row]) -> Int {
@@ -32,8 +40,8 @@ spec fn area_totals_add_up(rows: [Row]) -> Bool {
   }
 }
 
-spec fn are_charges(rows: [Row]) -> Bool {
-  every row in rows { row is :charge(_, _, _) }
+spec fn are_items(rows: [Row]) -> Bool {
+  every row in rows { row is :charge(_, _, _) | :made_earlier(_, _, _) }
 }
 
 spec fn parts_of(area: AreaQuote) -> Int {
@@ -43,9 +51,9 @@ spec fn parts_of(area: AreaQuote) -> Int {
     + area.replicas.sum(replica => replica.firing.units)
 }
 
-spec fn minimums_in(quote: Quote) -> Int {
-  quote.treatment_minimums.sum(minimum => minimum.top_up.amount.units)
-    + if quote.job_minimum is some(top_up) { top_up.amount.units } else { 0 }
+spec fn raised_by(treatment_minimums: [TreatmentMinimum], job_minimum: TopUp?) -> Int {
+  treatment_minimums.sum(minimum => minimum.top_up.amount.units)
+    + if job_minimum is some(top_up) { top_up.amount.units } else { 0 }
 }
 
 // The charges that are listed add up to the total, and each area's to its own total.
@@ -68,7 +76,8 @@ pub proof fn listed_charges_add_up(panel: Panel, rates: Rates) {
 }
 
 pub fn text(panel: Panel, quote: Quote) -> Text {
-  "Work areas\n{plan(panel, quote.areas)}\n{charges(quote)}{loading_list(quote.kiln_loads)}"
+  loads = loading_list(load_rows(quote.kiln_loads, 0, "above"))
+  "Work areas\n{plan(panel, quote.areas)}\n{table_of(rows_for(quote))}{loads}"
 }
 
 // Draws the panel with each damaged tile's area number.
@@ -89,9 +98,9 @@ fn plan(panel: Panel, areas: [AreaQuote]) -> Text {
   drawing
 }
 
-fn charges(quote: Quote) -> Text {
+fn table_of(take rows: List<Row>) -> Text {
   var table_rows = List<List<Text>>()
-  for row in take rows_for(quote) { table_rows.push(row.cells()) }
+  for row in take rows { table_rows.push(row.cells()) }
   unicode.format_table(table_rows, [:left, :right, :right])
 }
 
@@ -100,8 +109,19 @@ fn Row.cells(self) -> List<Text> {
     :blank => []
     :heading(heading) => [heading]
     :charge(description, working, amount) => ["  {description}", working, "{amount}"]
+    :made_earlier(description, count, stage) => ["  {description}: {count} made in stage {stage}"]
     :area_total(amount) => ["  Area total", "", "{amount}"]
+    :stage_total(stage, amount) => ["Stage {stage} total", "", "{amount}"]
     :total(amount) => ["Total in euros", "", "{amount}"]
+    :in_one_stage(amount) => ["The same areas in one stage", "", "{amount}"]
+  }
+}
+
+fn Row.description(self) -> Str {
+  if self is :charge(description, _, _) | :made_earlier(description, _, _) {
+    description
+  } else {
+    ""
   }
 }
 
@@ -110,7 +130,7 @@ fn rows_for(quote: Quote) -> List<Row> {
   claim charged(result)
     == quote.areas.sum(area => parts_of(area))
       + quote.color_trials.sum(trial => trial.price.units)
-      + minimums_in(quote)
+      + raised_by(quote.treatment_minimums, quote.job_minimum)
   claim totaled(result) == quote.areas.sum(area => area.total.units)
 
   spec is_exact = every area in quote.areas { parts_of(area) == area.total.units }
@@ -125,14 +145,13 @@ fn rows_for(quote: Quote) -> List<Row> {
     rows.append(area_rows(index + 1, area))
   }
 
-  trials = quote.color_trials.map(trial => Row.charge(trial.pattern, "", trial.price))
-  rows.append(section("Color trials", trials))
-  rows.append(section("Site minimums", minimum_rows(quote)))
+  rows.append(section("Color trials", trial_rows(quote.color_trials)))
+  rows.append(section("Site minimums", minimum_rows(quote.treatment_minimums, quote.job_minimum)))
   rows.push(:total(quote.total))
   rows
 }
 
-fn area_rows(number: Int, area: AreaQuote) -> List<Row> {
+fn area_rows(number: Int, area: AreaQuote, made_earlier: [MadeEarlier] = []) -> List<Row> {
   claim charged(result) == parts_of(area)
   claim result.has(:area_total(area.total))
   claim totaled(result) == area.total.units
@@ -148,22 +167,27 @@ fn area_rows(number: Int, area: AreaQuote) -> List<Row> {
     items.push(:charge(line.treatment, "{line.tiles.size} x {line.per_tile}", line.amount))
   }
 
-  items.extend(replica_rows(area.replicas))
+  items.extend(replica_rows(area.replicas, made_earlier))
   items.push(:area_total(area.total))
   section("Area {number}: {area.tiles.size.with_noun("tile", "tiles")} {method}", items)
 }
 
-fn replica_rows(replicas: [Replica]) -> List<Row> {
-  claim are_charges(result)
+fn replica_rows(replicas: [Replica], made_earlier: [MadeEarlier] = []) -> List<Row> {
+  claim are_items(result)
   claim charged(result)
     == replicas.sum(replica => replica.price.units) + replicas.sum(replica => replica.firing.units)
 
-  pattern_rows(replicas.sorted_by(replica => replica.pattern))
-    + firing_rows(replicas.sorted_by(replica => replica.load))
+  var rows = pattern_rows(replicas)
+  for it in made_earlier {
+    rows.push(:made_earlier("replica of {it.pattern}", it.count, it.stage))
+  }
+
+  rows.sort_by(row => row.description())
+  rows + firing_rows(replicas.sorted_by(replica => replica.load))
 }
 
 fn pattern_rows(replicas: [Replica]) -> List<Row> {
-  claim are_charges(result)
+  claim are_items(result)
   claim charged(result) == replicas.sum(replica => replica.price.units)
 
   groups = replicas.group_by(replica => replica.pattern)
@@ -182,7 +206,7 @@ fn pattern_rows(replicas: [Replica]) -> List<Row> {
 }
 
 fn firing_rows(replicas: [Replica]) -> List<Row> {
-  claim are_charges(result)
+  claim are_items(result)
   claim charged(result) == replicas.sum(replica => replica.firing.units)
 
   groups = replicas.group_by(replica => replica.load)
@@ -206,12 +230,16 @@ fn subtotal(prices: [Price]) -> Price {
   money.total(prices) catch _ { panic("part of an area is no more than its total") }
 }
 
-fn minimum_rows(quote: Quote) -> List<Row> {
-  claim are_charges(result)
-  claim charged(result) == minimums_in(quote)
+fn trial_rows(trials: [ColorTrial]) -> List<Row> {
+  trials.map(trial => Row.charge(trial.pattern, "", trial.price))
+}
 
-  var rows = quote.treatment_minimums.map(minimum => top_up_row(minimum.treatment, minimum.top_up))
-  if quote.job_minimum is some(top_up) { rows.push(top_up_row("the whole job", top_up)) }
+fn minimum_rows(treatment_minimums: [TreatmentMinimum], job_minimum: TopUp?) -> List<Row> {
+  claim are_items(result)
+  claim charged(result) == raised_by(treatment_minimums, job_minimum)
+
+  var rows = treatment_minimums.map(minimum => top_up_row(minimum.treatment, minimum.top_up))
+  if job_minimum is some(top_up) { rows.push(top_up_row("the whole job", top_up)) }
   rows
 }
 
@@ -219,19 +247,21 @@ fn top_up_row(description: Str, top_up: TopUp) -> Row {
   :charge(description, "{top_up.minimum} - {top_up.charged}", top_up.amount)
 }
 
-// Says what goes into each firing.
-fn loading_list(loads: [Load]) -> Text {
-  if loads.is_empty() { return "" }
+fn loading_list(rows: [List<Text>]) -> Text {
+  if rows.is_empty() { "" } else { "\n{unicode.format_table(rows, [])}" }
+}
 
-  var rows: List<List<Text>> = [[]]
+// Says what goes into each firing, and where in the quote it's paid for.
+fn load_rows(loads: [Load], fired_before: Size, where_paid: Str) -> List<List<Text>> {
+  var rows = List<List<Text>>()
   for index, load in loads {
-    rows.push(["Kiln load {index + 1}: {load.price}, included above"])
+    rows.push(["Kiln load {fired_before + index + 1}: {load.price}, included {where_paid}"])
     for pattern, group in load.replicas.group_by(replica => replica.pattern) {
       rows.push(["  {pattern}: {group.map(replica => "{replica.tile}").join(" ")}"])
     }
   }
 
-  unicode.format_table(rows, [])
+  rows
 }
 
 fn section(heading: Text, items: List<Row>) -> List<Row> {

@@ -1,10 +1,11 @@
 // Checks the printed quote in two ways: against a plain version that shares no code with the
 // report, and by redoing its arithmetic from the text alone, as a client would.
 import ./damage_map
-import ./jobs { random_job }
+import ./jobs { random_job, random_stages }
 import ./quote
 import ./rates { Rates }
 import ./samples { sample_rates }
+import ./schedule
 
 fn euros(cents: Int) -> Text { "{cents / 100}.{(cents % 100).zero_pad(2)}" }
 
@@ -23,7 +24,12 @@ fn plain_plan(panel: Panel, priced: Quote) -> Text {
 }
 
 // Each line has its three columns, or just a heading, or nothing.
-fn plain_area(number: Int, area: AreaQuote, priced: Quote, rates: Rates) -> List<List<Text>> {
+fn plain_area(
+  number: Int,
+  area: AreaQuote,
+  earlier: [MadeEarlier],
+  rates: Rates,
+) -> List<List<Text>> {
   method = if area.method is :lifted { "lifted" } else { "in place" }
   var lines: List<List<Text>> = [["Area {number}: {counted_tiles(area.tiles.size)} {method}"]]
   lines.push(["  setup", "", euros(area.setup.units)])
@@ -33,21 +39,31 @@ fn plain_area(number: Int, area: AreaQuote, priced: Quote, rates: Rates) -> List
     lines.push(["  {line.treatment}", "{count} x {euros(rate)}", euros(count * rate)])
   }
 
+  lines.append(plain_replicas(area.replicas, earlier, rates))
+  lines.push(["  Area total", "", euros(area.total.units)])
+  lines.push([])
+  lines
+}
+
+fn plain_replicas(replicas: [Replica], earlier: [MadeEarlier], rates: Rates) -> List<List<Text>> {
+  var lines = List<List<Text>>()
   for name in rates.patterns.keys().sorted() {
+    if earlier.first_where(it => it.pattern == name) is some(made) {
+      lines.push(["  replica of {name}: {made.count} made in stage {made.stage}"])
+    }
+
     rate = rates.patterns[name].replica.units
-    count = area.replicas.count(replica => replica.pattern == name)
+    count = replicas.count(replica => replica.pattern == name)
     if count == 0 { continue }
     lines.push(["  replica of {name}", "{count} x {euros(rate)}", euros(count * rate)])
   }
 
-  for load in 1..=priced.kiln_loads.size {
-    shares = area.replicas.filter(replica => replica.load == load).map(it => it.firing.units)
+  for load in 1..=(replicas.map(replica => replica.load).max() else 0) {
+    shares = replicas.filter(replica => replica.load == load).map(it => it.firing.units)
     if shares.is_empty() { continue }
     lines.push(["  share of kiln load {load}", counted_tiles(shares.size), euros(shares.sum())])
   }
 
-  lines.push(["  Area total", "", euros(area.total.units)])
-  lines.push([])
   lines
 }
 
@@ -56,14 +72,17 @@ fn plain_top_up(name: Str, top_up: TopUp) -> List<Text> {
   ["  {name}", working, euros(top_up.amount.units)]
 }
 
-fn plain_charges(priced: Quote, rates: Rates) -> Text {
+fn plain_extras(
+  trials: [ColorTrial],
+  minimums: [TreatmentMinimum],
+  job_minimum: TopUp?,
+  rates: Rates,
+) -> List<List<Text>> {
   var lines = List<List<Text>>()
-  for index, area in priced.areas { lines.append(plain_area(index + 1, area, priced, rates)) }
-
-  if not priced.color_trials.is_empty() {
+  if not trials.is_empty() {
     lines.push(["Color trials"])
     for name, pattern in rates.patterns {
-      if priced.color_trials.any(trial => trial.pattern == name) {
+      if trials.any(trial => trial.pattern == name) {
         lines.push(["  {name}", "", euros(pattern.color_trial.units)])
       }
     }
@@ -71,15 +90,50 @@ fn plain_charges(priced: Quote, rates: Rates) -> Text {
     lines.push([])
   }
 
-  if not priced.treatment_minimums.is_empty() or priced.job_minimum is not none {
+  if not minimums.is_empty() or job_minimum is not none {
     lines.push(["Site minimums"])
-    for it in priced.treatment_minimums { lines.push(plain_top_up(it.treatment, it.top_up)) }
-    if priced.job_minimum is some(top_up) { lines.push(plain_top_up("the whole job", top_up)) }
+    for it in minimums { lines.push(plain_top_up(it.treatment, it.top_up)) }
+    if job_minimum is some(top_up) { lines.push(plain_top_up("the whole job", top_up)) }
     lines.push([])
   }
 
+  lines
+}
+
+fn plain_charges(priced: Quote, rates: Rates) -> Text {
+  var lines = List<List<Text>>()
+  for index, area in priced.areas { lines.append(plain_area(index + 1, area, [], rates)) }
+  lines.append(
+    plain_extras(priced.color_trials, priced.treatment_minimums, priced.job_minimum, rates)
+  )
   lines.push(["Total in euros", "", euros(priced.total.units)])
   in_columns(lines)
+}
+
+fn plain_stages(priced: StagedQuote, rates: Rates) -> Text {
+  var lines = List<List<Text>>()
+  for index, stage in priced.stages {
+    lines.append([["Stage {index + 1}"], []])
+    for it in stage.areas {
+      lines.append(plain_area(it.number, it.quote, it.made_earlier, rates))
+    }
+
+    for it in stage.made_ahead {
+      lines.push(["Made ahead for area {it.area}"])
+      lines.append(plain_replicas(it.replicas, [], rates))
+      lines.push([])
+    }
+
+    lines.append(
+      plain_extras(stage.color_trials, stage.treatment_minimums, stage.job_minimum, rates)
+    )
+    lines.append([["Stage {index + 1} total", "", euros(stage.total.units)], []])
+  }
+
+  lines.push(["Total in euros", "", euros(priced.total.units)])
+  lines.push(["The same areas in one stage", "", euros(priced.in_one_stage.units)])
+  left_out = priced.areas_not_quoted.map(number => " {number}").join("")
+  in_columns(lines) + if left_out.is_empty() { "" } else { "Areas not quoted:{left_out}\n" }
 }
 
 fn in_columns(lines: [List<Text>]) -> Text {
@@ -93,10 +147,11 @@ fn in_columns(lines: [List<Text>]) -> Text {
     .join("")
 }
 
-fn plain_loading_list(priced: Quote, rates: Rates) -> Text {
-  var list = if priced.kiln_loads.is_empty() { "" } else { "\n" }
-  for index, load in priced.kiln_loads {
-    list.add("Kiln load {index + 1}: {euros(rates.kiln.per_load.units)}, included above\n")
+// Each load comes with the words for where it's paid.
+fn plain_loading_list(loads: [(Load, Text)], rates: Rates) -> Text {
+  var list = if loads.is_empty() { "" } else { "\n" }
+  for index, (load, paid) in loads {
+    list.add("Kiln load {index + 1}: {euros(rates.kiln.per_load.units)}, included {paid}\n")
     for place, replica in load.replicas {
       if place == 0 or replica.pattern != load.replicas[place - 1].pattern {
         list.add(if place == 0 { "  {replica.pattern}:" } else { "\n  {replica.pattern}:" })
@@ -117,7 +172,7 @@ fn expect_plain_version(map: Str, rates: Rates) {
   expect text(panel, priced)
     == "Work areas\n{plain_plan(panel, priced)}\n"
       + plain_charges(priced, rates)
-      + plain_loading_list(priced, rates)
+      + plain_loading_list(priced.kiln_loads.map(load => (load, Text("above"))), rates)
 }
 
 fn cents_in(amount: Str) -> Int { amount.replace(".", "").to_int() else panic("not an amount") }
@@ -125,8 +180,14 @@ fn cents_in(amount: Str) -> Int { amount.replace(".", "").to_int() else panic("n
 fn expect_to_add_up(printed: Str) {
   (_, some(after_plan)) = printed.cut_text("\n\n") else panic("there's no plan")
   (charges, some(rest)) = after_plan.cut_text("Total in euros") else panic("there's no total")
-  var in_section = 0, in_all = 0, shares = 0
+  var in_section = 0, in_all = 0, shares = 0, in_earlier_stages = 0
   for line in charges.lines() {
+    if line.words().list() is ["Stage", _, "total", amount] {
+      expect cents_in(amount) == in_all - in_earlier_stages
+      in_earlier_stages = in_all
+    }
+
+    if line.contains(" made in stage ") { continue }
     if not line.starts_with("  ") {
       in_section = 0
       continue
@@ -165,6 +226,32 @@ test "a client who adds up the printed lines gets each printed total" (seed: u64
   job = random_job(seed)
   panel = damage_map.parse(job.map)
   expect_to_add_up(text(panel, quote.price(panel, job.rates)))
+}
+
+fn priced_in_stages(job: jobs.Job, seed: u64) -> StagedQuote {
+  panel = damage_map.parse(job.map)
+  stages = random_stages(seed, quote.price(panel, job.rates).areas.size)
+  staged_quote.price(panel, job.rates, schedule.by_numbers(stages))
+}
+
+test "a printed quote in stages matches the plain version" (seed: u64, other_seed: u64) {
+  job = random_job(seed)
+  panel = damage_map.parse(job.map)
+  priced = priced_in_stages(job, other_seed)
+  var loads = List<(Load, Text)>()
+  for index, stage in priced.stages {
+    for load in stage.kiln_loads { loads.push((load, "in stage {index + 1}")) }
+  }
+
+  expect staged_text(panel, priced)
+    == "Work areas\n{plain_plan(panel, quote.price(panel, job.rates))}\n"
+      + plain_stages(priced, job.rates)
+      + plain_loading_list(loads, job.rates)
+}
+
+test "a client who adds up a stage's lines gets its printed total" (seed: u64, other_seed: u64) {
+  job = random_job(seed)
+  expect_to_add_up(staged_text(damage_map.parse(job.map), priced_in_stages(job, other_seed)))
 }
 
 test "an area lists its patterns by name and its loads by number, whichever is fired first" {
