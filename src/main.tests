@@ -1,7 +1,7 @@
 // These tests run the real main on a simulated machine.
 import server/scenarios { CommandResult, run_command, write_file }
-import ./jobs { random_job }
-import ./samples { rates_json }
+import ./jobs { random_job, random_stages }
+import ./samples { example_map, rates_json }
 
 // Runs a test's commands on a machine that has this map and the sample rates.
 fn with_map(map: Str, scene: fn()) {
@@ -95,6 +95,57 @@ test "any valid job is printed whole, as the library prices it" (seed: u64) with
   })
 }
 
+test "any valid stages are printed whole, as the library prices them" (seed: u64, other_seed: u64)
+    with scenarios {
+  job = random_job(seed)
+  wall = damage_map.parse(job.map)
+  stages = random_stages(other_seed, quote.price(wall, job.rates).areas.size)
+  if stages.is_empty() { return }
+
+  expected =
+    report.staged_text(wall, staged_quote.price(wall, job.rates, schedule.by_numbers(stages)))
+  options = stages.map(areas => "--stage {areas.map(area => "{area}").join(",")}").join(" ")
+  with_map(job.map, () => {
+    write_file("rates", job.rates_json)
+    expect run_command("map rates {options}") == CommandResult { stdout: expected }
+  })
+}
+
+test "a wrong stage exits with 2, and says which it is and why" with scenarios {
+  (options, message) = each(
+    ("--stage 5", "stage 1: there's no area 5, as the panel has 4 areas"),
+    ("--stage 0", "stage 1: there's no area 0, as the panel has 4 areas"),
+    ("--stage 3-1", "stage 1: the range 3-1 runs backward"),
+    ("--stage 1,", "stage 1: expected lifted, rest, or areas such as 1,4-6"),
+    ("--stage 1,rest", "stage 1: expected lifted, rest, or areas such as 1,4-6"),
+    ("--stage 1 --stage -2", "stage 2: expected lifted, rest, or areas such as 1,4-6"),
+    ("--stage 1 --stage=", "stage 2: expected lifted, rest, or areas such as 1,4-6"),
+    ("--stage 1,1", "stage 1: area 1 is already in stage 1"),
+    ("--stage 1-99999999999", "stage 1: there's no area 99999999999, as the panel has 4 areas"),
+    ("--stage 2 --stage lifted", "stage 2: area 2 is already in stage 1"),
+    ("--stage 1-4 --stage rest", "stage 2: it has no area"),
+    ("--stage rest --stage rest", "stage 2: stage 1 already has the rest"),
+  )
+  with_map(example_map.utf8_lossy(), () => {
+    expect run_command("map rates {options}") == refusal(2, message)
+  })
+}
+
+test "a stage for the lifted areas is refused if there are none" with scenarios {
+  with_map("C . C", () => {
+    expect run_command("map rates --stage lifted") == refusal(2, "stage 1: it has no area")
+  })
+}
+
+test "a stage's form is checked before the map, and its areas after" with scenarios {
+  with_map("C . M:rosa", () => {
+    expect run_command("map rates --stage 2-1")
+      == refusal(2, "stage 1: the range 2-1 runs backward")
+    expect run_command("map rates --stage {each(1, 3)}")
+      == refusal(1, `tile r1c3 needs the pattern "rosa", which isn't in the rates`)
+  })
+}
+
 test "a pattern with no price names its tile" with scenarios {
   with_map(". M:rosa", () => {
     expect run_command("map rates")
@@ -161,10 +212,11 @@ test "a missing file or argument exits with 2" with scenarios {
 
 test "help is printed, and isn't an error" with scenarios {
   expected = """
-    usage: tilequote MAP RATES
+    usage: tilequote [options] MAP RATES
     Prices the restoration of a tile panel from its damage map and your rates.
-      MAP    a line for each row of tiles
-      RATES  treatments, steps and prices, in JSON
+      MAP            a line for each row of tiles
+      RATES          treatments, steps and prices, in JSON
+      --stage AREAS  the next stage: areas such as 1,4-6, or lifted, or rest (can be repeated)
       -h, --help
 
     """
