@@ -15,6 +15,9 @@ import ./src/quote
 import ./src/rates
 import ./src/replicas
 import ./src/report
+import ./src/schedule
+import ./src/stage_quotes
+import ./src/staged_quote
 import ./src/treatments
 
 pub type Euros = money.Euros
@@ -46,6 +49,13 @@ pub type ColorTrial = color_trials.ColorTrial
 pub type TreatmentMinimum = minimums.TreatmentMinimum
 pub type TopUp = minimums.TopUp
 
+// The quote in stages.
+pub type StagedQuote = staged_quote.StagedQuote
+pub type Stage = stage_quotes.Stage
+pub type StagedArea = stage_quotes.StagedArea
+pub type MadeEarlier = stage_quotes.MadeEarlier
+pub type MadeAhead = stage_quotes.MadeAhead
+
 // The failures.
 pub type MapProblem = damage_map.Problem
 pub type BadTile = damage_map.BadTile
@@ -53,6 +63,8 @@ pub type RatesProblem = rates.Problem
 pub type UnpricedStep = quote.UnpricedStep
 pub type UnpricedPattern = replicas.UnpricedPattern
 pub type TooLarge = money.TooLarge
+pub type BadStage = schedule.BadStage
+pub type StageProblem = schedule.Reason
 
 // Reads a damage map, which has a line for each row and a word for each tile.
 pub fn parse_map(text: Str) -> Panel fails MapProblem {
@@ -79,4 +91,19 @@ pub fn report_text(panel: Panel, quote: Quote) -> Text {
   claim same as report.text
 
   report.text(panel, quote)
+}
+
+// Prices the work in stages, each of which lists its areas by their numbers in the ordinary quote.
+pub fn price_in_stages(panel: Panel, rates: Rates, stages: [List<Int>]) -> StagedQuote
+    fails UnpricedStep | UnpricedPattern | TooLarge | BadStage {
+  claim same as staged_quote.price_by_numbers
+
+  staged_quote.price_by_numbers(panel, rates, stages)
+}
+
+// Writes out the quote that `price_in_stages` gave for this panel, as the command does.
+pub fn staged_report_text(panel: Panel, quote: StagedQuote) -> Text {
+  claim same as report.staged_text
+
+  report.staged_text(panel, quote)
 }

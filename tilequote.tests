@@ -2,6 +2,7 @@
 const example_map: [u8] = embed "example/panel.txt"
 const example_rates: [u8] = embed "example/rates.json"
 const example_quote: [u8] = embed "example/quote.txt"
+const example_in_stages: [u8] = embed "example/quote_in_stages.txt"
 
 test "the example's files give the example's quote" {
   wall = parse_map(example_map.utf8_lossy())
@@ -25,4 +26,28 @@ test "a caller can tell what was refused" {
   expect parse_map("") fails MapProblem.no_tiles
   expect parse_rates("[]") fails RatesProblem { .. }
   expect price(parse_map("M:rosa"), parse_rates(example_rates)) fails UnpricedPattern { .. }
+}
+
+test "a caller can quote the example in stages" {
+  wall = parse_map(example_map.utf8_lossy())
+  priced = price_in_stages(wall, parse_rates(example_rates), [[4], [3, 1, 2]])
+  expect priced.stages.map(stage => stage.total) == [350, 622.50]
+  expect staged_report_text(wall, priced) == example_in_stages.utf8_lossy()
+}
+
+fn expect_refusal(stages: [List<Int>], stage: Int, reason: StageProblem) {
+  _ = price_in_stages(parse_map("C . L"), parse_rates(example_rates), stages) catch BadStage(bad) {
+    expect bad == BadStage { stage, reason }
+    return
+  }
+
+  panic("the stages weren't refused")
+}
+
+test "a caller can tell which stage was refused, and why" {
+  area = each(Int.min_value(), -1, 0, 3, Int.max_value())
+  expect_refusal([[1], [area]], 2, :no_such_area(area, 2))
+  expect_refusal([[2, 2]], 1, :given_twice(2, 1))
+  expect_refusal([[1, 2], [1]], 2, :given_twice(1, 1))
+  expect_refusal([[], [1]], 1, :no_area)
 }

@@ -28,6 +28,10 @@ pub fn price(panel: Panel, rates: Rates, choices: [Choice]) -> StagedQuote {
   StagedQuote { ordinary, stages, total, in_one_stage, areas_not_quoted }
 }
 
+pub fn price_by_numbers(panel: Panel, rates: Rates, stages: [List<Int>]) -> StagedQuote {
+  price(panel, rates, schedule.by_numbers(stages))
+}
+
 fn price_each(
   ordinary: Quote,
   orders: [Order],
