@@ -15,16 +15,16 @@ expect_total() {
   expect_quote "$1 and $2" "$rates" "$3"
 }
 
-# Takes a name for the case, the rates to price the map at, and the total to expect.
+# Takes a name for the case, the rates to price the map at, the total to expect, and any options.
 expect_quote() {
-  "$PROGRAM" map "$2" > out
+  "$PROGRAM" map "$2" $4 > out
   grep -q "^Total in euros  *$3\$" out || { echo "$1: $(grep '^Total' out)"; exit 1; }
 
   # The printed charges have to add up to that total too.
   awk '
     { cents = $NF; sub(/\./, "", cents) }
-    /^Area 1:/ { is_past_plan = 1 }
-    is_past_plan && /^  / && !/^  Area total/ { charged += cents }
+    /^Area [0-9]*:/ { is_past_plan = 1 }
+    is_past_plan && /^  / && !/^  Area total/ && !/ made in stage / { charged += cents }
     /^Total in euros/ { exit charged != cents + 0 }
   ' out || { echo "$1: the printed charges don't add up"; exit 1; }
 }
@@ -34,6 +34,11 @@ expect_total CGL CGL 6885060.00
 
 # An area for each tile: 45,000 x 98.50 + 45,000 x 57.50
 expect_total L C 7020000.00
+expect_quote "loose tiles first" "$rates" 7020000.00 "--stage lifted --stage rest"
+
+# Naming the 89,999 areas that aren't quoted mustn't widen the other lines.
+expect_quote "one area" "$rates" 350.00 "--stage 90000"
+[ "$(awk 'length > 80 && !/^  [ 0-9]*$/' out | cut -c 1-21)" = "Areas not quoted: 1 2" ]
 
 # 30,000 kiln loads: 15 + 90,000 x 16 + 45,000 x (28 + 42) + 30,000 x 70 + 35 + 50
 expect_total M:barra M:camelia 6690100.00
@@ -58,3 +63,18 @@ awk '{ print } /"patterns"/ {
   for (n = 0; n < 45000; n++) printf "\"p%d\": { \"replica\": 1, \"color_trial\": 2 },\n", n
 }' "$rates" > many_patterns
 expect_quote "many patterns" many_patterns 4770015.00
+
+# A stage for each of 10,000 gaps, which also makes its pattern ahead for one large area. That area
+# comes last, and has 35,000 more patterns. Each of the small stages is raised to the minimum:
+# 10,000 x 350 + 15 + 45,000 x 16 + 35,000 x (1 + 2) + 11,667 x 70
+awk 'BEGIN {
+  for (tile = 0; tile < 90000; tile++) {
+    row = int(tile / 300)
+    if (row >= 150) word = "M:p" (tile - 45000)
+    else if ((row + tile) % 2 == 0 && gaps < 10000) word = "M:p" (gaps++)
+    else word = "."
+    printf "%s%s", word, tile % 300 == 299 ? "\n" : " "
+  }
+}' > map
+stages=$(awk 'BEGIN { for (area = 1; area <= 10000; area++) printf "--stage %d ", area }')
+expect_quote "many stages" many_patterns 5141705.00 "$stages --stage rest"
