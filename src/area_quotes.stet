@@ -75,6 +75,23 @@ pub spec fn AreaQuote.has_own_replicas(self, replicas: Map<Position, Replica>) -
   }
 }
 
+// Whether two quotes are for the same tiles, setup and treatments, whatever their replicas.
+pub spec fn AreaQuote.has_work_of(self, other: AreaQuote) -> Bool {
+  @method == other.method
+    and @tiles == other.tiles
+    and @setup == other.setup
+    and @treatments == other.treatments
+}
+
+// Whether each of the areas' tiles is in just one of them, once, and `numbers` says which.
+pub spec fn are_numbered_by(quoted: [AreaQuote], numbers: Map<Position, Int>) -> Bool {
+  (every _, number in numbers { 1 <= number <= quoted.size }) and every index, area in quoted {
+    every tile: Position {
+      area.tiles.count_of(tile) == if numbers.get(tile) == index + 1 { 1 } else { 0 }
+    }
+  }
+}
+
 pub spec fn are_within_ceiling(replicas: Map<Position, Replica>, rates: Rates) -> Bool {
   every _, replica in replicas {
     replica.price.units + replica.firing.units <= ceiling.for_replica(rates)
@@ -188,6 +205,27 @@ fn price_one(
 
 // The same setup and treatments, with only those of these replicas that are for its tiles.
 internal fn AreaQuote.with_replicas(self, replicas: Map<Position, Replica>) -> AreaQuote {
+  proved require every tile, replica in replicas { replica.tile == tile }
+  claim if succeeds {
+    result.has_work_of(self) and result.has_own_replicas(replicas)
+  }
+
+  claim if succeeds { result.replicas == replicas_among(@tiles, replicas) }
+  claim if succeeds {
+    result.total.units
+      == @setup.units
+        + @treatments.sum(line => line.amount.units)
+        + result.replicas.sum(replica => replica.price.units)
+        + result.replicas.sum(replica => replica.firing.units)
+  }
+
+  claim if succeeds {
+    every tile: Position {
+      result.replicas.count(replica => replica.tile == tile)
+        == if replicas.has(tile) { @tiles.count_of(tile) } else { 0 }
+    }
+  }
+
   own_replicas = replicas_among(@tiles, replicas)
   AreaQuote { ..self, total: total_of(@setup, @treatments, own_replicas), replicas: own_replicas }
 }
@@ -203,8 +241,28 @@ fn total_of(setup: Price, lines: [Line], replicas: [Replica]) -> Price {
 
 // Gives the number of each tile's area.
 pub fn numbers_by_tile(quoted: [AreaQuote]) -> Map<Position, Int> {
+  claim if every tile: Position { quoted.sum(area => area.tiles.count_of(tile)) <= 1 } {
+    are_numbered_by(quoted, result)
+  }
+
+  claim every tile: Position {
+    result.has(tile) == (quoted.sum(area => area.tiles.count_of(tile)) > 0)
+  }
+
   var numbers = Map<Position, Int>()
   for index, area in quoted {
+    invariant every tile, number in numbers {
+      1 <= number <= index and quoted[number - 1].tiles.has(tile)
+    }
+
+    invariant every tile: Position {
+      numbers.has(tile) == (quoted[..index].sum(done => done.tiles.count_of(tile)) > 0)
+    }
+
+    invariant if every tile: Position { quoted.sum(it => it.tiles.count_of(tile)) <= 1 } {
+      are_numbered_by(quoted[..index], numbers)
+    }
+
     for tile in area.tiles { numbers[tile] = index + 1 }
   }
 

@@ -38,6 +38,42 @@ pub BadStage is Shown {
   }
 }
 
+spec fn count_in(ranges: [Range], area: Int) -> Int {
+  ranges.count(range => range.first <= area <= range.last)
+}
+
+// How many times a choice gives this area, by its number or as a lifted one.
+spec fn times_given(choice: Choice, methods: [Method], area: Int) -> Int {
+  claim result >= 0
+
+  match choice {
+    :numbered(ranges) => count_in(ranges, area)
+    :lifted => if methods.get(area - 1) == :lifted { 1 } else { 0 }
+    :rest => 0
+  }
+}
+
+// Whether she wants this area in the stage that has this choice, which is one of `choices`.
+pub spec fn asks_for(choice: Choice, choices: [Choice], methods: [Method], area: Int) -> Bool {
+  if choice is :rest {
+    1 <= area <= methods.size and choices.sum(it => times_given(it, methods, area)) == 0
+  } else {
+    times_given(choice, methods, area) > 0
+  }
+}
+
+// No area is given twice or doesn't exist, every stage has one, and only one has the rest.
+pub spec fn are_valid(choices: [Choice], methods: [Method]) -> Bool {
+  (every area: Int {
+    choices.sum(it => times_given(it, methods, area))
+      <= if 1 <= area <= methods.size { 1 } else { 0 }
+  })
+    and (every choice in choices {
+      any area: Int { asks_for(choice, choices, methods, area) }
+    })
+    and choices.count(choice => choice is :rest) <= 1
+}
+
 // Reads a value for each stage, such as "1,4-6", "lifted" or "rest".
 pub fn parse(values: [Text]) -> List<Choice> {
   var choices = List<Choice>()
@@ -71,44 +107,118 @@ fn parse_number(text: Str) -> Int {
 
 // Takes each stage as a list of areas' numbers.
 pub fn by_numbers(stages: [List<Int>]) -> List<Choice> {
+  claim result.size == stages.size
+  claim every index, choice in result {
+    choice is :numbered(ranges)
+      and every area: Int { count_in(ranges, area) == stages[index].count_of(area) }
+  }
+
   stages.map(areas => Choice.numbered(areas.map(area => Range { first: area, last: area })))
 }
 
 // `methods` says how each area of the ordinary quote is worked on.
 pub fn assign(choices: [Choice], methods: [Method]) -> Schedule {
+  claim succeeds == are_valid(choices, methods)
+  claim if succeeds {
+    every area, stage in result { 1 <= area <= methods.size and 1 <= stage <= choices.size }
+  }
+
+  claim if succeeds {
+    every index, choice in choices {
+      every area: Int {
+        (result.get(area) == index + 1) == asks_for(choice, choices, methods, area)
+      }
+    }
+  }
+
   var schedule = Map<Int, Int>(), rest_stage: Int? = none
   for index, choice in choices {
+    invariant every area, stage in schedule {
+      1 <= area <= methods.size
+        and 1 <= stage <= index
+        and times_given(choices[stage - 1], methods, area) > 0
+    }
+
+    invariant every area: Int {
+      choices[..index].sum(it => times_given(it, methods, area))
+        == if schedule.has(area) { 1 } else { 0 }
+    }
+
+    invariant every at in 0..index {
+      every area: Int {
+        if times_given(choices[at], methods, area) > 0 { schedule.get(area) == at + 1 }
+      }
+    }
+
+    invariant every at in 0..index {
+      choices[at] is :rest or any area: Int { times_given(choices[at], methods, area) > 0 }
+    }
+
+    invariant every at in 0..index { (choices[at] is :rest) == (rest_stage == at + 1) }
+    invariant if rest_stage is some(stage) { 1 <= stage <= index }
+    invariant choices[..index].count(it => it is :rest) == if rest_stage is none { 0 } else { 1 }
+
     stage = index + 1
-    size_before = schedule.size
     match choice {
-      // A range is never listed first, since it may run far past the last area.
-      :numbered(ranges) => for range in ranges {
-        add_range(edit schedule, range, stage, methods.size)
+      :numbered(ranges) => {
+        add_ranges(edit schedule, ranges, stage, methods.size)
+        prove times_given(choice, methods, ranges[0].first) > 0
       }
-      :lifted => for at, method in methods {
-        if method is :lifted { add_area(edit schedule, at + 1, stage) }
-      }
+      :lifted => add_lifted(edit schedule, stage, methods)
       :rest => {
         if rest_stage is some(first) { fail BadStage { stage, reason: :second_rest(first) } }
         rest_stage = stage
-        continue
       }
     }
-
-    if schedule.size == size_before { fail BadStage { stage, reason: :no_area } }
   }
 
-  if rest_stage is some(stage) {
-    if schedule.size == methods.size { fail BadStage { stage, reason: :no_area } }
-    for area in 1..=methods.size {
-      if not schedule.has(area) { schedule[area] = stage }
-    }
-  }
-
+  if rest_stage is some(stage) { add_rest(edit schedule, stage, methods.size) }
   schedule
 }
 
+spec fn is_free(schedule: Schedule, area: Int, area_count: Int) -> Bool {
+  1 <= area <= area_count and not schedule.has(area)
+}
+
+fn add_ranges(edit schedule: Schedule, ranges: [Range], stage: Int, area_count: Size) {
+  claim succeeds
+    == (ranges.size > 0 and every area: Int {
+      count_in(ranges, area) <= if is_free(old schedule, area, area_count) { 1 } else { 0 }
+    })
+
+  claim if succeeds {
+    every area: Int {
+      schedule.get(area)
+        == if count_in(ranges, area) > 0 { stage } else { (old schedule).get(area) }
+    }
+  }
+
+  if ranges.is_empty() { fail BadStage { stage, reason: :no_area } }
+  for at, range in ranges {
+    invariant every area: Int {
+      schedule.get(area)
+        == if count_in(ranges[..at], area) > 0 { stage } else { (old schedule).get(area) }
+    }
+
+    invariant every area: Int {
+      count_in(ranges[..at], area) <= if is_free(old schedule, area, area_count) { 1 } else { 0 }
+    }
+
+    add_range(edit schedule, range, stage, area_count)
+  }
+}
+
 fn add_range(edit schedule: Schedule, range: Range, stage: Int, area_count: Size) {
+  claim succeeds
+    == every area in range.first..=range.last { is_free(old schedule, area, area_count) }
+  claim if succeeds {
+    every area: Int {
+      schedule.get(area)
+        == if range.first <= area <= range.last { stage } else { (old schedule).get(area) }
+    }
+  }
+
+  // The ends are checked first, since a range may run far past the last area.
   for area in [range.first, range.last] {
     if not (1 <= area <= area_count) {
       fail BadStage { stage, reason: :no_such_area(area, area_count) }
@@ -116,6 +226,46 @@ fn add_range(edit schedule: Schedule, range: Range, stage: Int, area_count: Size
   }
 
   for area in range.first..range.last + 1 { add_area(edit schedule, area, stage) }
+}
+
+fn add_lifted(edit schedule: Schedule, stage: Int, methods: [Method]) {
+  claim succeeds
+    == (methods.has(:lifted) and every area: Int {
+      if methods.get(area - 1) == :lifted { not (old schedule).has(area) }
+    })
+
+  claim if succeeds {
+    every area: Int {
+      schedule.get(area)
+        == if methods.get(area - 1) == :lifted { stage } else { (old schedule).get(area) }
+    }
+  }
+
+  if not methods.has(:lifted) { fail BadStage { stage, reason: :no_area } }
+  for at, method in methods {
+    if method is :lifted { add_area(edit schedule, at + 1, stage) }
+  }
+}
+
+fn add_rest(edit schedule: Schedule, stage: Int, area_count: Size) {
+  claim succeeds == any area: Int { is_free(old schedule, area, area_count) }
+  claim if succeeds {
+    every area: Int {
+      schedule.get(area)
+        == if is_free(old schedule, area, area_count) { stage } else { (old schedule).get(area) }
+    }
+  }
+
+  left = List.filled_by(area_count, at => at + 1).filter(area => not schedule.has(area))
+  prove every area: Int { left.has(area) == is_free(schedule, area, area_count) }
+  if left.is_empty() { fail BadStage { stage, reason: :no_area } }
+  for at, area in left {
+    invariant every other: Int {
+      schedule.get(other) == if left[..at].has(other) { stage } else { (old schedule).get(other) }
+    }
+
+    schedule[area] = stage
+  }
 }
 
 fn add_area(edit schedule: Schedule, area: Int, stage: Int) {

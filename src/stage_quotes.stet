@@ -1,9 +1,9 @@
 // Prices one stage of the work, which is a separate visit.
-import ./area_quotes { AreaQuote }
+import ./area_quotes { AreaQuote, are_numbered_by }
 import ./color_trials { ColorTrial }
 import ./division { Division, Work }
-import ./kiln { Load, Replica }
-import ./minimums { TopUp, TreatmentMinimum }
+import ./kiln { Load, Replica, fires_patterns_together, places_for, wastes_no_firing }
+import ./minimums { TopUp, TreatmentMinimum, covers_shortfalls }
 import ./money { Price }
 import ./panel { Position }
 import ./rates { Rates }
@@ -30,6 +30,84 @@ pub data MadeEarlier { pattern: Text, count: Int, stage: Int }
 // The replicas that a stage pays for, for an area of a later one.
 pub data MadeAhead { area: Int, replicas: List<Replica> }
 
+pub spec fn MadeAhead.cents(self) -> Int {
+  @replicas.sum(replica => replica.price.units) + @replicas.sum(replica => replica.firing.units)
+}
+
+pub spec fn Stage.replicas_charged(self, tile: Position) -> Int {
+  @areas.sum(area => area.quote.replicas.count(replica => replica.tile == tile))
+    + @made_ahead.sum(ahead => ahead.replicas.count(replica => replica.tile == tile))
+}
+
+// The replicas that a stage pays for are the ones in its loads, and they pay for every load.
+pub spec fn Stage.fires_what_it_charges(self, rates: Rates, fired_before: Int) -> Bool {
+  (every tile: Position { @replicas_charged(tile) == places_for(@kiln_loads, tile) })
+    and (every area in @areas {
+      every replica in area.quote.replicas {
+        area.quote.tiles.has(replica.tile)
+          and any load in @kiln_loads { load.replicas.has(replica) }
+      }
+    })
+    and (every ahead in @made_ahead {
+      every replica in ahead.replicas {
+        any load in @kiln_loads { load.replicas.has(replica) }
+      }
+    })
+    and every index, load in @kiln_loads {
+      load.is_paid_and_fits(fired_before + index + 1, rates.kiln) and load.is_shared_evenly()
+    }
+}
+
+// Each area has the setup and treatments that it has in the ordinary quote.
+pub spec fn Stage.has_ordinary_work(self, ordinary: [AreaQuote]) -> Bool {
+  every area in @areas {
+    1 <= area.number <= ordinary.size and area.quote.has_work_of(ordinary[area.number - 1])
+  }
+}
+
+// The total is the sum of the parts that are shown, and each minimum adds just what this stage is
+// short of it.
+pub spec fn Stage.adds_up(self, rates: Rates) -> Bool {
+  parts = @areas.sum(area => area.quote.total.units)
+    + @made_ahead.sum(ahead => ahead.cents())
+    + @color_trials.sum(trial => trial.price.units)
+    + @treatment_minimums.sum(minimum => minimum.top_up.amount.units)
+  raised_by = if @job_minimum is some(top_up) { top_up.amount.units } else { 0 }
+
+  (every area in @areas { area.quote.adds_up(rates) })
+    and covers_shortfalls(
+      @treatment_minimums,
+      @areas.flat_map(area => area.quote.treatments),
+      rates,
+    )
+    and @total.units == parts + raised_by
+    and @total.units == if @areas.size == 0 { parts } else { max(parts, rates.site_minimum.units) }
+}
+
+// Whether a stage has just these areas and trials, and fires just these orders, by the kiln's
+// rules.
+internal spec fn Stage.carries_out(self, work: Work, rates: Rates) -> Bool {
+  @areas.map(area => area.number) == work.areas
+    and @color_trials == work.trials
+    and (every tile: Position {
+      places_for(@kiln_loads, tile) == work.orders.count(order => order.tile == tile)
+    })
+    and (every load in @kiln_loads {
+      every replica in load.replicas { work.orders.has(replica.order()) }
+    })
+    and wastes_no_firing(@kiln_loads, rates.kiln)
+    and fires_patterns_together(@kiln_loads, rates.kiln)
+}
+
+// Whether the work names each of its areas and replicas once, and each replica is for some area.
+pub spec fn is_sound(work: Work, area_of: Map<Position, Int>, area_count: Int) -> Bool {
+  (every number in work.areas { 1 <= number <= area_count })
+    and (every number: Int { work.areas.count_of(number) <= 1 })
+    and (every tile: Position {
+      work.orders.count(order => order.tile == tile) <= if area_of.has(tile) { 1 } else { 0 }
+    })
+}
+
 // `ordinary` has all the areas of the ordinary quote.
 pub fn price(
   stage: Int,
@@ -38,16 +116,35 @@ pub fn price(
   rates: Rates,
   fired_before: Size,
 ) -> Stage {
+  proved require 1 <= stage <= division.stages.size
+  spec given = division.stages[stage - 1]
+  proved require is_sound(given, division.area_of, ordinary.size),
+    are_numbered_by(ordinary, division.area_of)
+  proved require every area in ordinary { area.adds_up(rates) }
+
+  claim if succeeds { result.carries_out(given, rates) }
+
+  claim if succeeds {
+    result.kiln_loads == kiln.plan(given.orders, rates.kiln, fired_before)
+  }
+
+  claim if succeeds { result.has_ordinary_work(ordinary) }
+  claim if succeeds { result.fires_what_it_charges(rates, fired_before) }
+  claim if succeeds { result.adds_up(rates) }
+
   work = division.stages[stage - 1]
   kiln_loads = kiln.plan(work.orders, rates.kiln, fired_before)
   areas = own_areas(stage, work.areas, ordinary, kiln.by_tile(kiln_loads), division.made_in)
   made_ahead = for_other_areas(kiln_loads, work.areas, division.area_of)
+  prove every tile: Position {
+    work.areas.sum(number => ordinary[number - 1].tiles.count_of(tile))
+      == if division.area_of.get(tile) is some(number) { work.areas.count_of(number) } else { 0 }
+  }
+
   treatment_minimums = minimums.for_treatments(areas.flat_map(area => area.quote.treatments), rates)
-  ahead = made_ahead.flat_map(it => it.replicas)
   charged = money.total([
     money.total(areas.map(area => area.quote.total)),
-    money.total(ahead.map(replica => replica.price)),
-    money.total(ahead.map(replica => replica.firing)),
+    cost_of(made_ahead),
     money.total(work.trials.map(trial => trial.price)),
     money.total(treatment_minimums.map(minimum => minimum.top_up.amount)),
   ])
@@ -65,6 +162,23 @@ pub fn price(
   }
 }
 
+fn cost_of(made_ahead: [MadeAhead]) -> Price {
+  claim if succeeds { result.units == made_ahead.sum(ahead => ahead.cents()) }
+
+  var cost: Price = 0
+  for at, ahead in made_ahead {
+    invariant cost.units == made_ahead[..at].sum(done => done.cents())
+
+    cost = money.total([
+      cost,
+      money.total(ahead.replicas.map(replica => replica.price)),
+      money.total(ahead.replicas.map(replica => replica.firing)),
+    ])
+  }
+
+  cost
+}
+
 fn own_areas(
   stage: Int,
   numbers: [Int],
@@ -72,8 +186,37 @@ fn own_areas(
   fired: Map<Position, Replica>,
   made_in: Map<Text, Int>,
 ) -> List<StagedArea> {
+  proved require every number in numbers { 1 <= number <= ordinary.size }
+  proved require every tile, replica in fired { replica.tile == tile }
+  claim if succeeds { result.map(area => area.number) == numbers }
+  claim if succeeds {
+    every area in result {
+      ordinary[area.number - 1].with_replicas(fired) returns own and area.quote == own
+    }
+  }
+
+  claim if succeeds {
+    every tile: Position {
+      result.sum(area => area.quote.replicas.count(replica => replica.tile == tile))
+        == if fired.has(tile) {
+          numbers.sum(number => ordinary[number - 1].tiles.count_of(tile))
+        } else {
+          0
+        }
+    }
+  }
+
   var areas = List<StagedArea>()
-  for number in numbers {
+  for at, number in numbers {
+    invariant every tile: Position {
+      areas.sum(area => area.quote.replicas.count(replica => replica.tile == tile))
+        == if fired.has(tile) {
+          numbers[..at].sum(done => ordinary[done - 1].tiles.count_of(tile))
+        } else {
+          0
+        }
+    }
+
     area = ordinary[number - 1]
     made_earlier = made_before(stage, area.replicas, made_in)
     areas.push(StagedArea { number, quote: area.with_replicas(fired), made_earlier })
@@ -94,15 +237,82 @@ fn made_before(stage: Int, replicas: [Replica], made_in: Map<Text, Int>) -> List
   found.sorted_by(it => it.pattern)
 }
 
-// Lists the areas by number.
 fn for_other_areas(loads: [Load], numbers: [Int], area_of: Map<Position, Int>) -> List<MadeAhead> {
-  own = Set.of(numbers)
-  var found = List<MadeAhead>()
-  for area, replicas in loads
-      .flat_map(load => load.replicas)
-      .group_by(replica => area_of[replica.tile]) {
-    if not own.has(area) { found.push(MadeAhead { area, replicas }) }
+  proved require every load in loads {
+    every replica in load.replicas { area_of.has(replica.tile) }
   }
 
-  found.sorted_by(it => it.area)
+  claim every ahead in result {
+    not numbers.has(ahead.area) and ahead.replicas.size > 0 and every replica in ahead.replicas {
+      area_of.get(replica.tile) == ahead.area and any load in loads { load.replicas.has(replica) }
+    }
+  }
+
+  claim every tile: Position {
+    result.sum(ahead => ahead.replicas.count(replica => replica.tile == tile))
+      == if area_of.get(tile) is some(area) and not numbers.has(area) {
+        places_for(loads, tile)
+      } else {
+        0
+      }
+  }
+
+  own = Set.of(numbers)
+  fired = loads.flat_map(load => load.replicas)
+  ahead = fired.filter(replica => not own.has(area_of[replica.tile]))
+  prove every tile: Position {
+    fired.count(replica => replica.tile == tile) == places_for(loads, tile)
+  }
+
+  prove every replica in fired {
+    any load in loads { load.replicas.has(replica) }
+  }
+
+  prove every tile: Position {
+    ahead.count(replica => replica.tile == tile)
+      == if area_of.get(tile) is some(area) and not numbers.has(area) {
+        fired.count(replica => replica.tile == tile)
+      } else {
+        0
+      }
+  }
+
+  by_area(ahead, area_of)
+}
+
+// Lists the areas by number.
+fn by_area(replicas: [Replica], area_of: Map<Position, Int>) -> List<MadeAhead> {
+  proved require every replica in replicas { area_of.has(replica.tile) }
+  claim every ahead in result {
+    ahead.replicas.size > 0 and every replica in ahead.replicas {
+      area_of.get(replica.tile) == ahead.area and replicas.has(replica)
+    }
+  }
+
+  claim every tile: Position {
+    result.sum(ahead => ahead.replicas.count(replica => replica.tile == tile))
+      == replicas.count(replica => replica.tile == tile)
+  }
+
+  groups = replicas.group_by(replica => area_of[replica.tile])
+  prove every tile: Position {
+    groups.entry_list().sum(it => it.value.count(replica => replica.tile == tile))
+      == replicas.count(replica => replica.tile == tile)
+  } by {
+    sum_by_groups(
+      replicas,
+      replica => area_of[replica.tile],
+      groups,
+      replica => Int(replica.tile == tile),
+    )
+  }
+
+  prove every area, group in groups {
+    group.size > 0
+      and every replica in group { area_of.get(replica.tile) == area and replicas.has(replica) }
+  }
+
+  groups.entry_list()
+    .map(it => MadeAhead { area: it.key, replicas: it.value })
+    .sorted_by(it => it.area)
 }
