@@ -10,6 +10,7 @@ import ./money { Price }
 import ./panel { Panel, Position }
 import ./quote { Quote }
 import ./rates { Rates }
+import ./schedule { Choice }
 import ./stage_quotes { MadeEarlier, Stage }
 import ./staged_quote { StagedQuote }
 

@@ -1,12 +1,17 @@
 // Prices the restoration of a panel in stages.
-import ./division
-import ./money { Price }
-import ./panel { Panel }
+part staged_lemmas
+
+import ./area_quotes { AreaQuote, are_numbered_by }
+import ./color_trials { has_one_for_each_pattern }
+import ./division { Division, Work, are_first_stages, stage_at }
+import ./kiln { fires_patterns_together, places_for, wastes_no_firing }
+import ./money { Price, TooLarge }
+import ./panel { Panel, Position }
 import ./quote { Quote }
 import ./rates { Rates }
-import ./replicas { Order }
-import ./schedule { Choice, Schedule }
-import ./stage_quotes { Stage }
+import ./replicas { Order, is_marked_for, needs_replica }
+import ./schedule { BadStage, Choice, Schedule, are_valid, asks_for }
+import ./stage_quotes { Stage, is_sound }
 
 pub data StagedQuote {
   ordinary: Quote,  // The whole panel at once, which gives the areas their numbers.
@@ -16,15 +21,146 @@ pub data StagedQuote {
   areas_not_quoted: List<Int>,
 }
 
+spec fn times_listed(stage: Stage, number: Int) -> Int {
+  stage.areas.count(area => area.number == number)
+}
+
+spec fn works_on(stage: Stage, tile: Position) -> Bool {
+  any area in stage.areas { area.quote.tiles.has(tile) }
+}
+
+spec fn has_trial(stage: Stage, pattern: Text) -> Bool {
+  any trial in stage.color_trials { trial.pattern == pattern }
+}
+
+// Each stage lists just the areas that she asked for, once.
+spec fn StagedQuote.is_as_chosen(self, choices: [Choice]) -> Bool {
+  methods = @ordinary.areas.map(area => area.method)
+  @stages.size == choices.size and every index, stage in @stages {
+    every number: Int {
+      times_listed(stage, number)
+        == if asks_for(choices[index], choices, methods, number) { 1 } else { 0 }
+    }
+  }
+}
+
+// An area is either charged for in one stage, or else said not to be quoted.
+spec fn StagedQuote.has_each_area_once(self) -> Bool {
+  every number: Int {
+    @stages.sum(stage => times_listed(stage, number)) + @areas_not_quoted.count_of(number)
+      == if 1 <= number <= @ordinary.areas.size { 1 } else { 0 }
+  }
+}
+
+// A replica for a quoted area is charged once, and has one place in the kiln. No other tile has
+// either.
+spec fn charge_each_replica_once(stages: [Stage], panel: Panel) -> Bool {
+  every tile: Position {
+    is_wanted = needs_replica(panel.at(tile)) and any stage in stages { works_on(stage, tile) }
+    stages.sum(stage => stage.replicas_charged(tile)) == (if is_wanted { 1 } else { 0 })
+      and stages.sum(stage => places_for(stage.kiln_loads, tile)) == (if is_wanted { 1 } else { 0 })
+  }
+}
+
+// No stage has to set a replica that hasn't been fired yet.
+spec fn fire_in_time(stages: [Stage], panel: Panel) -> Bool {
+  every index, stage in stages {
+    every tile: Position {
+      if works_on(stage, tile) and needs_replica(panel.at(tile)) {
+        any at in 0..=index { places_for(stages[at].kiln_loads, tile) > 0 }
+      }
+    }
+  }
+}
+
+// A stage fires only what she marked, and only patterns whose trial it pays. It pays a trial, at
+// her price, only for a pattern that its own areas need.
+spec fn makes_what_it_tries(stage: Stage, panel: Panel, rates: Rates) -> Bool {
+  (every load in stage.kiln_loads {
+    every replica in load.replicas {
+      replica.order().is_as_marked(panel, rates) and has_trial(stage, replica.pattern)
+    }
+  })
+    and every trial in stage.color_trials {
+      (rates.patterns.get(trial.pattern) is some(pattern) and trial.price == pattern.color_trial)
+        and any tile: Position {
+          works_on(stage, tile) and is_marked_for(panel.at(tile), trial.pattern)
+        }
+    }
+}
+
+spec fn repeat_no_trial(stages: [Stage]) -> Bool {
+  every pattern: Text {
+    stages.sum(stage => stage.color_trials.count(trial => trial.pattern == pattern)) <= 1
+  }
+}
+
+// Each stage pays for just its own loads, whose numbers run on from the stages before it.
+spec fn pay_for_their_loads(stages: [Stage], rates: Rates) -> Bool {
+  every index, stage in stages {
+    stage.fires_what_it_charges(rates, stages[..index].sum(done => done.kiln_loads.size))
+  }
+}
+
 pub fn price(panel: Panel, rates: Rates, choices: [Choice]) -> StagedQuote {
+  // The map and the rates are checked as for an ordinary quote, and then the stages are.
+  claim if succeeds {
+    quote.price(panel, rates) returns whole and whole == result.ordinary
+  }
+
+  claim if quote.price(panel, rates) returns whole {
+    if are_valid(choices, whole.areas.map(area => area.method)) {
+      succeeds or fails TooLarge
+    } else {
+      fails BadStage
+    }
+  }
+
+  claim if succeeds { result.is_as_chosen(choices) }
+  claim if succeeds { result.has_each_area_once() }
+  claim if succeeds {
+    every stage in result.stages { stage.has_ordinary_work(result.ordinary.areas) }
+  }
+
+  claim if succeeds { charge_each_replica_once(result.stages, panel) }
+  claim if succeeds { fire_in_time(result.stages, panel) }
+  claim if succeeds { pay_for_their_loads(result.stages, rates) }
+  claim if succeeds {
+    every stage in result.stages { makes_what_it_tries(stage, panel, rates) }
+  }
+
+  claim if succeeds { repeat_no_trial(result.stages) }
+  claim if succeeds {
+    every stage in result.stages {
+      fires_patterns_together(stage.kiln_loads, rates.kiln)
+        and wastes_no_firing(stage.kiln_loads, rates.kiln)
+    }
+  }
+
+  claim if succeeds {
+    every stage in result.stages { stage.adds_up(rates) }
+  }
+
+  claim if succeeds {
+    result.total.units == result.stages.sum(stage => stage.total.units)
+  }
+
   ordinary = quote.price(panel, rates)
   stage_of = schedule.assign(choices, ordinary.areas.map(area => area.method))
   orders = replicas.orders(panel, rates)
-  stages = price_each(ordinary, orders, rates, stage_of, choices.size)
+  stages = price_each(proof_only(panel), rates, ordinary, orders, stage_of, choices.size)
   total = money.total(stages.map(stage => stage.total))
-  in_one_stage = price_each(ordinary, orders, rates, all_at_once(stage_of), 1)[0].total
+  in_one_stage =
+    price_each(proof_only(panel), rates, ordinary, orders, all_at_once(stage_of), 1)[0].total
   numbers = List.filled_by(ordinary.areas.size, index => index + 1)
   areas_not_quoted = numbers.filter(number => not stage_of.has(number))
+  prove numbers == range_list(1, ordinary.areas.size + 1)
+  proof each_number_once(ordinary.areas.size, number => not stage_of.has(number))
+  prove every number: Int {
+    areas_not_quoted.count_of(number)
+      == if 1 <= number <= ordinary.areas.size and not stage_of.has(number) { 1 } else { 0 }
+  }
+
   StagedQuote { ordinary, stages, total, in_one_stage, areas_not_quoted }
 }
 
@@ -33,16 +169,97 @@ pub fn price_by_numbers(panel: Panel, rates: Rates, stages: [List<Int>]) -> Stag
 }
 
 fn price_each(
+  panel: ProofOnly<Panel>,
+  rates: Rates,
   ordinary: Quote,
   orders: [Order],
-  rates: Rates,
   stage_of: Schedule,
   stage_count: Size,
 ) -> List<Stage> {
+  proved require is_whole_job(ordinary, orders, panel, rates)
+  proved require every area, stage in stage_of {
+    1 <= area <= ordinary.areas.size and 1 <= stage <= stage_count
+  }
+
+  claim if succeeds { result.size == stage_count }
+  claim if succeeds {
+    every index, stage in result {
+      every number: Int {
+        times_listed(stage, number) == if stage_of.get(number) == index + 1 { 1 } else { 0 }
+      }
+    }
+  }
+
+  claim if succeeds {
+    every number: Int {
+      result.sum(stage => times_listed(stage, number)) == if stage_of.has(number) { 1 } else { 0 }
+    }
+  }
+
+  claim if succeeds {
+    every stage in result {
+      stage.has_ordinary_work(ordinary.areas) and stage.adds_up(rates)
+    }
+  }
+
+  claim if succeeds { charge_each_replica_once(result, panel) }
+  claim if succeeds { fire_in_time(result, panel) }
+  claim if succeeds { pay_for_their_loads(result, rates) }
+  claim if succeeds {
+    every stage in result { makes_what_it_tries(stage, panel, rates) }
+  }
+
+  claim if succeeds { repeat_no_trial(result) }
+  claim if succeeds {
+    every stage in result {
+      fires_patterns_together(stage.kiln_loads, rates.kiln)
+        and wastes_no_firing(stage.kiln_loads, rates.kiln)
+    }
+  }
+
   divided = division.divide(ordinary, orders, stage_of, stage_count)
+  spec job = Job { panel, rates, ordinary, orders, stage_of, divided }
+  prove is_divided(job)
+  prove every index, work in divided.stages {
+    is_sound(work, divided.area_of, ordinary.areas.size)
+  } by {
+    work_is_sound(job, index)
+  }
+
+  stages = visit_each(divided, ordinary.areas, rates)
+  proof areas_are_listed_once(job, stages)
+  proof replicas_are_fired_once(job, stages)
+  proof trials_are_made_once(job, stages)
+  stages
+}
+
+fn visit_each(divided: Division, ordinary: [AreaQuote], rates: Rates) -> List<Stage> {
+  proved require every work in divided.stages { is_sound(work, divided.area_of, ordinary.size) }
+  proved require are_numbered_by(ordinary, divided.area_of),
+    every area in ordinary { area.adds_up(rates) }
+  claim if succeeds {
+    result.size == divided.stages.size and pay_for_their_loads(result, rates)
+  }
+
+  claim if succeeds {
+    every index, stage in result {
+      stage.carries_out(divided.stages[index], rates)
+        and stage.has_ordinary_work(ordinary)
+        and stage.adds_up(rates)
+    }
+  }
+
   var stages = List<Stage>(), fired: Size = 0
-  for index in 0..stage_count {
-    stage = stage_quotes.price(index + 1, divided, ordinary.areas, rates, fired)
+  for index in 0..divided.stages.size {
+    invariant stages.size == index and fired == stages.sum(done => done.kiln_loads.size)
+    invariant pay_for_their_loads(stages, rates)
+    invariant every at, done in stages {
+      done.carries_out(divided.stages[at], rates)
+        and done.has_ordinary_work(ordinary)
+        and done.adds_up(rates)
+    }
+
+    stage = stage_quotes.price(index + 1, divided, ordinary, rates, fired)
     fired += stage.kiln_loads.size
     stages.push(stage)
   }
@@ -51,6 +268,10 @@ fn price_each(
 }
 
 fn all_at_once(stage_of: Schedule) -> Schedule {
+  claim every area: Int {
+    result.get(area) == if stage_of.has(area) { 1 } else { none }
+  }
+
   var together = Map<Int, Int>()
   for area, _ in stage_of { together[area] = 1 }
   together

@@ -1,26 +1,81 @@
 // Writes a quote in stages, from the same rows as an ordinary one.
 part of report
 
+spec fn charges_in(stage: Stage) -> Int {
+  stage.areas.sum(area => parts_of(area.quote))
+    + stage.made_ahead.sum(ahead => ahead.cents())
+    + stage.color_trials.sum(trial => trial.price.units)
+    + raised_by(stage.treatment_minimums, stage.job_minimum)
+}
+
+// The charges that are listed add up to the total, each stage's to that stage's total, and each
+// area's to its own.
+pub proof fn staged_charges_add_up(panel: Panel, rates: Rates, choices: [Choice]) {
+  claim if staged_quote.price(panel, rates, choices) returns priced
+      and staged_rows(priced) returns rows {
+    rows.has(:total(priced.total)) and charged(rows) == priced.total.units
+  }
+
+  claim if staged_quote.price(panel, rates, choices) returns priced {
+    every index, stage in priced.stages {
+      if stage_rows(index + 1, stage) returns rows {
+        rows.has(:stage_total(index + 1, stage.total)) and charged(rows) == stage.total.units
+      }
+    }
+  }
+
+  claim if staged_quote.price(panel, rates, choices) returns priced {
+    every stage in priced.stages {
+      every area in stage.areas {
+        if area_rows(area.number, area.quote, area.made_earlier) returns rows {
+          rows.has(:area_total(area.quote.total)) and charged(rows) == area.quote.total.units
+        }
+      }
+    }
+  }
+
+  if staged_quote.price(panel, rates, choices) returns priced {
+    prove every stage in priced.stages { charges_in(stage) == stage.total.units }
+  }
+}
+
 pub fn staged_text(panel: Panel, quote: StagedQuote) -> Text {
   charges = table_of(staged_rows(quote)) + left_out(quote.areas_not_quoted)
   "Work areas\n{plan(panel, quote.ordinary.areas)}\n{charges}{staged_loading_list(quote.stages)}"
 }
 
 fn staged_rows(quote: StagedQuote) -> List<Row> {
+  claim charged(result) == quote.stages.sum(stage => charges_in(stage))
+  claim result.has(:total(quote.total))
+
   var rows = List<Row>()
-  for index, stage in quote.stages { rows.append(stage_rows(index + 1, stage)) }
+  for index, stage in quote.stages {
+    invariant charged(rows) == quote.stages[..index].sum(done => charges_in(done))
+
+    rows.append(stage_rows(index + 1, stage))
+  }
+
   rows.push(:total(quote.total))
   rows.push(:in_one_stage(quote.in_one_stage))
   rows
 }
 
 fn stage_rows(number: Int, stage: Stage) -> List<Row> {
+  claim charged(result) == charges_in(stage)
+  claim result.has(:stage_total(number, stage.total))
+
   var rows: List<Row> = [:heading("Stage {number}"), :blank]
-  for area in stage.areas {
+  for at, area in stage.areas {
+    invariant charged(rows) == stage.areas[..at].sum(done => parts_of(done.quote))
+
     rows.append(area_rows(area.number, area.quote, area.made_earlier))
   }
 
-  for ahead in stage.made_ahead {
+  for at, ahead in stage.made_ahead {
+    invariant charged(rows)
+      == stage.areas.sum(area => parts_of(area.quote))
+        + stage.made_ahead[..at].sum(done => done.cents())
+
     rows.append(section("Made ahead for area {ahead.area}", replica_rows(ahead.replicas)))
   }
 
