@@ -75,6 +75,11 @@ pub spec fn AreaQuote.has_own_replicas(self, replicas: Map<Position, Replica>) -
   }
 }
 
+// Whether an area has just those of these replicas that are for its tiles, in the tiles' order.
+pub spec fn AreaQuote.has_its_share_of(self, replicas: Map<Position, Replica>) -> Bool {
+  @replicas == @tiles.filter_map(tile => replicas.get(tile))
+}
+
 // Whether two quotes are for the same tiles, setup and treatments, whatever their replicas.
 pub spec fn AreaQuote.has_work_of(self, other: AreaQuote) -> Bool {
   @method == other.method
@@ -113,6 +118,10 @@ pub fn price_all(panel: Panel, rates: Rates, replicas: Map<Position, Replica>) -
 
   claim if succeeds {
     every area in result { area.adds_up(rates) and area.has_own_replicas(replicas) }
+  }
+
+  claim if succeeds {
+    every area in result { area.has_its_share_of(replicas) }
   }
 
   claim if succeeds {
@@ -165,7 +174,10 @@ fn price_one(
     result.treatments == treatments.lines_for(panel, rates, area.tiles)
   }
 
-  claim if succeeds { result.has_own_treatments(rates) }
+  claim if succeeds {
+    result.has_own_treatments(rates) and result.has_its_share_of(replicas)
+  }
+
   claim if succeeds { result.adds_up(rates) and result.has_own_replicas(replicas) }
   claim if succeeds {
     every tile: Position {
@@ -210,7 +222,7 @@ internal fn AreaQuote.with_replicas(self, replicas: Map<Position, Replica>) -> A
     result.has_work_of(self) and result.has_own_replicas(replicas)
   }
 
-  claim if succeeds { result.replicas == replicas_among(@tiles, replicas) }
+  claim if succeeds { result.has_its_share_of(replicas) }
   claim if succeeds {
     result.total.units
       == @setup.units
@@ -272,6 +284,7 @@ pub fn numbers_by_tile(quoted: [AreaQuote]) -> Map<Position, Int> {
 fn replicas_among(tiles: [Position], replicas: Map<Position, Replica>) -> List<Replica> {
   proved require every tile, replica in replicas { replica.tile == tile }
   claim result.size <= tiles.size
+  claim result == tiles.filter_map(tile => replicas.get(tile))
   claim every replica in result {
     tiles.has(replica.tile) and replicas.get(replica.tile) == replica
   }

@@ -23,6 +23,10 @@ spec fn shortfall(lines: [Line], rates: Rates, name: Text) -> Int {
   max(treatment.site_minimum.units - used.sum(line => line.amount.units), 0)
 }
 
+pub spec fn total_shortfall(lines: [Line], rates: Rates) -> Int {
+  rates.treatments.entry_list().sum(entry => shortfall(lines, rates, entry.key))
+}
+
 // Each treatment is topped up by just what it falls short.
 pub spec fn covers_shortfalls(minimums: [TreatmentMinimum], lines: [Line], rates: Rates) -> Bool {
   every name: Text {
@@ -48,6 +52,10 @@ pub spec fn TreatmentMinimum.shows_its_working(self, lines: [Line], rates: Rates
 pub fn for_treatments(lines: [Line], rates: Rates) -> List<TreatmentMinimum> {
   claim if succeeds { covers_shortfalls(result, lines, rates) }
   claim if succeeds {
+    result.sum(it => it.top_up.amount.units) == total_shortfall(lines, rates)
+  }
+
+  claim if succeeds {
     result.sum(it => it.top_up.amount.units) <= ceiling.for_minimums(rates)
   }
 
@@ -66,6 +74,9 @@ pub fn for_treatments(lines: [Line], rates: Rates) -> List<TreatmentMinimum> {
     invariant minimums.map(it => it.treatment)
         + _rest.keys().filter(key => shortfall(lines, rates, key) > 0)
       == rates.treatments.keys().filter(key => shortfall(lines, rates, key) > 0)
+    invariant minimums.sum(it => it.top_up.amount.units)
+        + _rest.entry_list().sum(entry => shortfall(lines, rates, entry.key))
+      == total_shortfall(lines, rates)
     invariant every other: Text {
       minimums.sum(it => if it.treatment == other { it.top_up.amount.units } else { 0 })
         == if _rest.has(other) { 0 } else { shortfall(lines, rates, other) }
@@ -74,6 +85,7 @@ pub fn for_treatments(lines: [Line], rates: Rates) -> List<TreatmentMinimum> {
     used = lines.filter(line => line.treatment == name)
     if used.is_empty() { continue }
     charged = money.total(used.map(line => line.amount))
+    prove shortfall(lines, rates, name) == max(treatment.site_minimum.units - charged.units, 0)
     if top_up(charged, treatment.site_minimum) is some(needed) {
       minimums.push(TreatmentMinimum { treatment: name, top_up: needed })
     }

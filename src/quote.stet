@@ -6,7 +6,7 @@ import ./area_quotes {
 import ./ceiling
 import ./color_trials { ColorTrial, has_one_for_each_pattern }
 import ./kiln { Load, fires_patterns_together, places_for, wastes_no_firing }
-import ./minimums { TopUp, TreatmentMinimum, covers_shortfalls }
+import ./minimums { TopUp, TreatmentMinimum, covers_shortfalls, total_shortfall }
 import ./money { Price, TooLarge }
 import ./panel { Panel, Position }
 import ./rates { Rates, follows_order }
@@ -54,7 +54,7 @@ spec fn Quote.fires_every_replica(self, rates: Rates) -> Bool {
 }
 
 // The total is the sum of the parts that are shown, and it's raised only as far as her minimum.
-spec fn Quote.adds_up(self, rates: Rates) -> Bool {
+internal spec fn Quote.adds_up(self, rates: Rates) -> Bool {
   parts = @areas.sum(area => area.total.units)
     + @color_trials.sum(trial => trial.price.units)
     + @treatment_minimums.sum(minimum => minimum.top_up.amount.units)
@@ -117,6 +117,25 @@ pub fn price(panel: Panel, rates: Rates) -> Quote {
 
   claim if succeeds { result.is_in_her_order(rates) }
   claim if succeeds { result.explains_minimums(rates) }
+
+  // These say enough to show that one stage with every area costs the same.
+  claim if succeeds {
+    kiln.plan(replicas.orders(panel, rates), rates.kiln) returns _
+      and kiln.by_tile(result.kiln_loads) returns _
+  }
+
+  claim if succeeds {
+    result.kiln_loads == kiln.plan(replicas.orders(panel, rates), rates.kiln)
+  }
+
+  claim if succeeds {
+    every area in result.areas { area.has_its_share_of(kiln.by_tile(result.kiln_loads)) }
+  }
+
+  claim if succeeds {
+    result.treatment_minimums.sum(it => it.top_up.amount.units)
+      == total_shortfall(result.areas.flat_map(area => area.treatments), rates)
+  }
 
   if rates.unpriced_step() is some(name) { fail UnpricedStep { name } }
 

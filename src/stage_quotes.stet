@@ -3,7 +3,7 @@ import ./area_quotes { AreaQuote, are_numbered_by }
 import ./color_trials { ColorTrial }
 import ./division { Division, Work }
 import ./kiln { Load, Replica, fires_patterns_together, places_for, wastes_no_firing }
-import ./minimums { TopUp, TreatmentMinimum, covers_shortfalls }
+import ./minimums { TopUp, TreatmentMinimum, covers_shortfalls, total_shortfall }
 import ./money { Price }
 import ./panel { Position }
 import ./rates { Rates }
@@ -80,6 +80,8 @@ pub spec fn Stage.adds_up(self, rates: Rates) -> Bool {
       @areas.flat_map(area => area.quote.treatments),
       rates,
     )
+    and @treatment_minimums.sum(it => it.top_up.amount.units)
+      == total_shortfall(@areas.flat_map(area => area.quote.treatments), rates)
     and @total.units == parts + raised_by
     and @total.units == if @areas.size == 0 { parts } else { max(parts, rates.site_minimum.units) }
 }
@@ -131,6 +133,15 @@ pub fn price(
   claim if succeeds { result.has_ordinary_work(ordinary) }
   claim if succeeds { result.fires_what_it_charges(rates, fired_before) }
   claim if succeeds { result.adds_up(rates) }
+  claim if succeeds {
+    every area in result.areas { area.quote.has_its_share_of(kiln.by_tile(result.kiln_loads)) }
+  }
+
+  claim if succeeds {
+    every ahead in result.made_ahead {
+      1 <= ahead.area <= ordinary.size and not given.areas.has(ahead.area)
+    }
+  }
 
   work = division.stages[stage - 1]
   kiln_loads = kiln.plan(work.orders, rates.kiln, fired_before)

@@ -3,7 +3,9 @@ part of staged_quote
 
 // Whether these are the panel's ordinary quote and its orders, as far as the stages rely on that.
 spec fn is_whole_job(ordinary: Quote, orders: [Order], panel: Panel, rates: Rates) -> Bool {
-  (every area in ordinary.areas { area.adds_up(rates) })
+  ordinary.adds_up(rates)
+    and ordinary.treatment_minimums.sum(it => it.top_up.amount.units)
+      == total_shortfall(ordinary.areas.flat_map(area => area.treatments), rates)
     and (every tile: Position {
       ordinary.areas.sum(area => area.tiles.count_of(tile))
         == if panel.at(tile).needs_work() { 1 } else { 0 }
@@ -301,5 +303,83 @@ proof fn trials_are_made_once(job: Job, stages: [Stage]) {
       job.divided.made_in.get(pattern),
       in_all,
     )
+  }
+}
+
+spec fn makes_ahead_for_others(stage: Stage, work: Work, area_count: Int) -> Bool {
+  every ahead in stage.made_ahead {
+    1 <= ahead.area <= area_count and not work.areas.has(ahead.area)
+  }
+}
+
+spec fn is_all_in_one_stage(job: Job) -> Bool {
+  job.divided.stages.size == 1
+    and (every area in 1..=job.ordinary.areas.size { job.stage_of.has(area) })
+    and every tile: Position {
+      if job.panel.at(tile).needs_work() { job.divided.area_of.has(tile) }
+    }
+}
+
+proof fn one_stage_gets_all_the_work(job: Job) {
+  require is_divided(job), is_all_in_one_stage(job)
+
+  spec work = job.divided.stages[0]
+  claim work.areas == range_list(1, job.ordinary.areas.size + 1)
+  claim work.orders == job.orders
+  claim work.trials == job.ordinary.color_trials
+
+  spec made_in = job.divided.made_in
+  prove job.divided.gives_out(1, work, job.ordinary, job.orders, job.stage_of)
+  filter_all(range_list(1, job.ordinary.areas.size + 1), number => job.stage_of.get(number) == 1)
+  prove every order in job.orders { setter(job, order.tile) == 1 }
+  prove every order in job.orders { made_in.get(order.pattern) == 1 }
+  filter_all(
+    job.orders,
+    order => stage_at(order.tile, job.divided.area_of, job.stage_of) is not none,
+  )
+  filter_all(job.orders, order => made_in.get(order.pattern) == 1)
+  color_trials.orders_cover_patterns(job.orders, job.panel, job.rates)
+  prove every trial in job.ordinary.color_trials { made_in.get(trial.pattern) == 1 }
+  filter_all(job.ordinary.color_trials, trial => made_in.get(trial.pattern) == 1)
+}
+
+proof fn costs_the_same_at_once(job: Job, stage: Stage, fired: Map<Position, Replica>) {
+  require is_divided(job),
+    is_all_in_one_stage(job),
+    is_whole_job(job.ordinary, job.orders, job.panel, job.rates)
+
+  spec work = job.divided.stages[0]
+
+  require stage.carries_out(work, job.rates),
+    stage.has_ordinary_work(job.ordinary.areas),
+    stage.adds_up(job.rates)
+  require makes_ahead_for_others(stage, work, job.ordinary.areas.size)
+  require every area in stage.areas { area.quote.has_its_share_of(fired) }
+  require every area in job.ordinary.areas { area.has_its_share_of(fired) }
+
+  claim stage.total == job.ordinary.total
+
+  one_stage_gets_all_the_work(job)
+  spec quoted = stage.areas.map(area => area.quote)
+  prove every ahead in stage.made_ahead { work.areas[ahead.area - 1] == ahead.area }
+  prove stage.made_ahead.size == 0
+  prove quoted.size == job.ordinary.areas.size
+  prove every index, area in stage.areas { area.number == index + 1 }
+  prove every index, area in quoted { area.has_work_of(job.ordinary.areas[index]) }
+  prove every index, area in quoted { area.replicas == job.ordinary.areas[index].replicas }
+  prove every index, area in quoted { area.total == job.ordinary.areas[index].total }
+  prove quoted == job.ordinary.areas
+  have_the_same_lines(stage.areas, job.ordinary.areas)
+  prove stage.areas.sum(area => area.quote.total.units)
+    == job.ordinary.areas.sum(area => area.total.units)
+}
+
+proof fn have_the_same_lines(staged: [StagedArea], ordinary: [AreaQuote]) {
+  require staged.size == ordinary.size,
+    every index, area in staged { area.quote.treatments == ordinary[index].treatments }
+  claim staged.flat_map(area => area.quote.treatments) == ordinary.flat_map(area => area.treatments)
+
+  if staged.size > 0 {
+    have_the_same_lines(staged[..staged.size - 1], ordinary[..staged.size - 1])
   }
 }

@@ -4,14 +4,15 @@ part staged_lemmas
 import ./area_quotes { AreaQuote, are_numbered_by }
 import ./color_trials { has_one_for_each_pattern }
 import ./division { Division, Work, are_first_stages, stage_at }
-import ./kiln { fires_patterns_together, places_for, wastes_no_firing }
+import ./kiln { Replica, fires_patterns_together, places_for, wastes_no_firing }
+import ./minimums { total_shortfall }
 import ./money { Price, TooLarge }
 import ./panel { Panel, Position }
 import ./quote { Quote }
 import ./rates { Rates }
 import ./replicas { Order, is_marked_for, needs_replica }
 import ./schedule { BadStage, Choice, Schedule, are_valid, asks_for }
-import ./stage_quotes { Stage, is_sound }
+import ./stage_quotes { Stage, StagedArea, is_sound }
 
 pub data StagedQuote {
   ordinary: Quote,  // The whole panel at once, which gives the areas their numbers.
@@ -145,6 +146,12 @@ pub fn price(panel: Panel, rates: Rates, choices: [Choice]) -> StagedQuote {
     result.total.units == result.stages.sum(stage => stage.total.units)
   }
 
+  // One stage with every area costs what the ordinary quote does.
+  claim if succeeds and result.areas_not_quoted.is_empty() {
+    result.in_one_stage == result.ordinary.total
+      and (choices.size != 1 or result.total == result.ordinary.total)
+  }
+
   ordinary = quote.price(panel, rates)
   stage_of = schedule.assign(choices, ordinary.areas.map(area => area.method))
   orders = replicas.orders(panel, rates)
@@ -177,6 +184,13 @@ fn price_each(
   stage_count: Size,
 ) -> List<Stage> {
   proved require is_whole_job(ordinary, orders, panel, rates)
+  proved require kiln.plan(orders, rates.kiln) returns _,
+    kiln.by_tile(ordinary.kiln_loads) returns _
+  proved require ordinary.kiln_loads == kiln.plan(orders, rates.kiln)
+  proved require every area in ordinary.areas {
+    area.has_its_share_of(kiln.by_tile(ordinary.kiln_loads))
+  }
+
   proved require every area, stage in stage_of {
     1 <= area <= ordinary.areas.size and 1 <= stage <= stage_count
   }
@@ -217,6 +231,10 @@ fn price_each(
     }
   }
 
+  spec is_all_at_once = stage_count == 1
+    and every area in 1..=ordinary.areas.size { stage_of.has(area) }
+  claim if succeeds and is_all_at_once { result[0].total == ordinary.total }
+
   divided = division.divide(ordinary, orders, stage_of, stage_count)
   spec job = Job { panel, rates, ordinary, orders, stage_of, divided }
   prove is_divided(job)
@@ -230,6 +248,12 @@ fn price_each(
   proof areas_are_listed_once(job, stages)
   proof replicas_are_fired_once(job, stages)
   proof trials_are_made_once(job, stages)
+  prove if is_all_at_once { stages[0].total == ordinary.total } by {
+    one_stage_gets_all_the_work(job)
+    prove stages[0].kiln_loads == ordinary.kiln_loads
+    costs_the_same_at_once(job, stages[0], kiln.by_tile(ordinary.kiln_loads))
+  }
+
   stages
 }
 
@@ -249,10 +273,34 @@ fn visit_each(divided: Division, ordinary: [AreaQuote], rates: Rates) -> List<St
     }
   }
 
+  claim if succeeds and result.size > 0 {
+    result[0].kiln_loads == kiln.plan(divided.stages[0].orders, rates.kiln)
+      and every area in result[0].areas {
+        area.quote.has_its_share_of(kiln.by_tile(result[0].kiln_loads))
+      }
+  }
+
+  claim if succeeds {
+    every index, stage in result {
+      makes_ahead_for_others(stage, divided.stages[index], ordinary.size)
+    }
+  }
+
   var stages = List<Stage>(), fired: Size = 0
   for index in 0..divided.stages.size {
     invariant stages.size == index and fired == stages.sum(done => done.kiln_loads.size)
     invariant pay_for_their_loads(stages, rates)
+    invariant if index > 0 {
+      stages[0].kiln_loads == kiln.plan(divided.stages[0].orders, rates.kiln)
+        and every area in stages[0].areas {
+          area.quote.has_its_share_of(kiln.by_tile(stages[0].kiln_loads))
+        }
+    }
+
+    invariant every at, done in stages {
+      makes_ahead_for_others(done, divided.stages[at], ordinary.size)
+    }
+
     invariant every at, done in stages {
       done.carries_out(divided.stages[at], rates)
         and done.has_ordinary_work(ordinary)
