@@ -53,6 +53,9 @@ pub spec fn Division.gives_out(
 }
 
 pub fn divide(ordinary: Quote, orders: [Order], schedule: Schedule, stage_count: Size) -> Division {
+  proved require every _, stage in schedule { 1 <= stage <= stage_count }
+  claim never panics
+  claim result.stages.sum(work => work.orders.size) <= orders.size
   claim identical(result.area_of, area_quotes.numbers_by_tile(ordinary.areas))
   claim are_first_stages(result.made_in, orders, result.area_of, schedule)
   claim result.stages.size == stage_count
@@ -75,19 +78,28 @@ pub fn divide(ordinary: Quote, orders: [Order], schedule: Schedule, stage_count:
     trials: trials[at],
   })
 
+  prove stages.map(work => work.orders) == made
   Division { stages, area_of, made_in }
 }
 
 // Gives each stage its items, in one pass however many stages there are.
-fn by_stage<T: Copy>(items: [T], stage_count: Size, stage_of: fn(T) -> Int?) -> List<List<T>> {
-  claim result.size == stage_count
+inline fn by_stage<T: Copy>(
+  items: [T],
+  stage_count: Size,
+  stage_of: fn(T) -> Int?,
+) -> List<List<T>> {
+  proved require every item in items {
+    if stage_of(item) is some(stage) { 1 <= stage <= stage_count }
+  }
+
+  claim result.size == stage_count and result.sum(own => own.size) <= items.size
   claim every index, own in result {
     identical(own, items.filter(item => stage_of(item) == index + 1))
   }
 
   var lists = List.filled_by(stage_count, _ => List<T>())
   for at, item in items {
-    invariant lists.size == stage_count
+    invariant lists.size == stage_count and lists.sum(own => own.size) <= at
     invariant every index, own in lists {
       identical(own, items[..at].filter(it => stage_of(it) == index + 1))
     }

@@ -64,6 +64,7 @@ pub fn plan(orders: [Order], kiln: Kiln, fired_before: Size = 0) -> List<Load> {
   }
 
   claim every load in result { load.is_shared_evenly() }
+  claim result.size <= orders.size
   claim wastes_no_firing(result, kiln)
   claim fires_patterns_together(result, kiln)
 
@@ -100,6 +101,7 @@ spec fn count_holding(lists: [List<Order>], pattern: Text) -> Int {
 
 // Cuts each pattern's orders into whole loads and what's left, in the order of the patterns' names.
 fn batches_of(orders: [Order], capacity: Capacity) -> List<List<Order>> {
+  claim result.size <= orders.size
   claim every batch in result { 1 <= batch.size <= capacity }
   claim every batch in result {
     every order in batch { orders.has(order) }
@@ -126,8 +128,10 @@ fn batches_of(orders: [Order], capacity: Capacity) -> List<List<Order>> {
     every order in group { orders.has(order) }
   }
 
+  proof sum_by_groups(queue, order => order.pattern, groups, _ => 1)
   var batches = List<List<Order>>()
   for name, group in groups {
+    invariant batches.size + _rest.entry_list().sum(it => it.value.size) <= orders.size
     invariant every batch in batches {
       every order in batch { orders.has(order) }
     }
@@ -186,6 +190,7 @@ fn cut_into_batches(name: Text, group: [Order], capacity: Capacity) -> List<List
 // Puts each batch into the first load that has room for all of it, or else begins a new load.
 fn pack(batches: [List<Order>], capacity: Capacity) -> List<List<Order>> {
   proved require every batch in batches { 1 <= batch.size <= capacity }
+  claim result.size <= batches.size
   claim every load in result { 1 <= load.size <= capacity }
   claim every j in 0..result.size {
     every i in 0..j { result[i].size + result[j].size > capacity }

@@ -133,6 +133,7 @@ pub fn price(
   claim if succeeds { result.has_ordinary_work(ordinary) }
   claim if succeeds { result.fires_what_it_charges(rates, fired_before) }
   claim if succeeds { result.adds_up(rates) }
+  claim if succeeds { result.kiln_loads.size <= given.orders.size }
   claim if succeeds {
     every area in result.areas { area.quote.has_its_share_of(kiln.by_tile(result.kiln_loads)) }
   }

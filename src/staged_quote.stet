@@ -104,6 +104,8 @@ spec fn pay_for_their_loads(stages: [Stage], rates: Rates) -> Bool {
 }
 
 pub fn price(panel: Panel, rates: Rates, choices: [Choice]) -> StagedQuote {
+  claim never panics
+
   // The map and the rates are checked as for an ordinary quote, and then the stages are.
   claim if succeeds {
     quote.price(panel, rates) returns whole and whole == result.ordinary
@@ -259,6 +261,7 @@ fn price_each(
 
 fn visit_each(divided: Division, ordinary: [AreaQuote], rates: Rates) -> List<Stage> {
   proved require every work in divided.stages { is_sound(work, divided.area_of, ordinary.size) }
+  proved require divided.stages.sum(work => work.orders.size) <= Size.max_items()
   proved require are_numbered_by(ordinary, divided.area_of),
     every area in ordinary { area.adds_up(rates) }
   claim if succeeds {
@@ -289,6 +292,7 @@ fn visit_each(divided: Division, ordinary: [AreaQuote], rates: Rates) -> List<St
   var stages = List<Stage>(), fired: Size = 0
   for index in 0..divided.stages.size {
     invariant stages.size == index and fired == stages.sum(done => done.kiln_loads.size)
+    invariant fired <= divided.stages[..index].sum(work => work.orders.size)
     invariant pay_for_their_loads(stages, rates)
     invariant if index > 0 {
       stages[0].kiln_loads == kiln.plan(divided.stages[0].orders, rates.kiln)
