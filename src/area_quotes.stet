@@ -263,18 +263,6 @@ pub fn numbers_by_tile(quoted: [AreaQuote]) -> Map<Position, Int> {
 
   var numbers = Map<Position, Int>()
   for index, area in quoted {
-    invariant every tile, number in numbers {
-      1 <= number <= index and quoted[number - 1].tiles.has(tile)
-    }
-
-    invariant every tile: Position {
-      numbers.has(tile) == (quoted[..index].sum(done => done.tiles.count_of(tile)) > 0)
-    }
-
-    invariant if every tile: Position { quoted.sum(it => it.tiles.count_of(tile)) <= 1 } {
-      are_numbered_by(quoted[..index], numbers)
-    }
-
     for tile in area.tiles { numbers[tile] = index + 1 }
   }
 

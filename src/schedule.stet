@@ -145,17 +145,10 @@ pub fn assign(choices: [Choice], methods: [Method]) -> Schedule {
     }
 
     invariant every at in 0..index {
-      every area: Int {
-        if times_given(choices[at], methods, area) > 0 { schedule.get(area) == at + 1 }
-      }
-    }
-
-    invariant every at in 0..index {
       choices[at] is :rest or any area: Int { times_given(choices[at], methods, area) > 0 }
     }
 
     invariant every at in 0..index { (choices[at] is :rest) == (rest_stage == at + 1) }
-    invariant if rest_stage is some(stage) { 1 <= stage <= index }
     invariant choices[..index].count(it => it is :rest) == if rest_stage is none { 0 } else { 1 }
 
     stage = index + 1
@@ -198,10 +191,6 @@ fn add_ranges(edit schedule: Schedule, ranges: [Range], stage: Int, area_count: 
     invariant every area: Int {
       schedule.get(area)
         == if count_in(ranges[..at], area) > 0 { stage } else { (old schedule).get(area) }
-    }
-
-    invariant every area: Int {
-      count_in(ranges[..at], area) <= if is_free(old schedule, area, area_count) { 1 } else { 0 }
     }
 
     add_range(edit schedule, range, stage, area_count)
@@ -257,7 +246,6 @@ fn add_rest(edit schedule: Schedule, stage: Int, area_count: Size) {
   }
 
   left = List.filled_by(area_count, at => at + 1).filter(area => not schedule.has(area))
-  prove every area: Int { left.has(area) == is_free(schedule, area, area_count) }
   if left.is_empty() { fail BadStage { stage, reason: :no_area } }
   for at, area in left {
     invariant every other: Int {

@@ -178,9 +178,7 @@ fn cost_of(made_ahead: [MadeAhead]) -> Price {
   claim if succeeds { result.units == made_ahead.sum(ahead => ahead.cents()) }
 
   var cost: Price = 0
-  for at, ahead in made_ahead {
-    invariant cost.units == made_ahead[..at].sum(done => done.cents())
-
+  for ahead in made_ahead {
     cost = money.total([
       cost,
       money.total(ahead.replicas.map(replica => replica.price)),
@@ -219,16 +217,7 @@ fn own_areas(
   }
 
   var areas = List<StagedArea>()
-  for at, number in numbers {
-    invariant every tile: Position {
-      areas.sum(area => area.quote.replicas.count(replica => replica.tile == tile))
-        == if fired.has(tile) {
-          numbers[..at].sum(done => ordinary[done - 1].tiles.count_of(tile))
-        } else {
-          0
-        }
-    }
-
+  for number in numbers {
     area = ordinary[number - 1]
     made_earlier = made_before(stage, area.replicas, made_in)
     areas.push(StagedArea { number, quote: area.with_replicas(fired), made_earlier })

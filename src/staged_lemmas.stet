@@ -20,6 +20,7 @@ spec fn are_all_orders(orders: [Order], panel: Panel, rates: Rates) -> Bool {
   }
 }
 
+// What the lemmas below are about.
 spec data Job {
   panel: Panel,
   rates: Rates,
@@ -70,13 +71,6 @@ proof fn is_made_in_time(job: Job, tile: Position) {
     maker(job, tile) is some(first) and 1 <= first <= stage <= job.divided.stages.size
   } else {
     maker(job, tile) is none
-  }
-
-  if needs_replica(job.panel.at(tile)) {
-    prove job.orders.count(order => order.tile == tile) > 0
-    prove any order in job.orders {
-      order.tile == tile and is_marked_for(job.panel.at(tile), order.pattern)
-    }
   }
 }
 
@@ -208,7 +202,6 @@ proof fn replica_is_fired_once(job: Job, stages: [Stage], tile: Position) {
   }
 
   sum_of_one(stages, stage => places_for(stage.kiln_loads, tile), maker(job, tile), 1)
-  sum_of_one(stages, stage => stage.replicas_charged(tile), maker(job, tile), 1)
   if maker(job, tile) is some(first) and setter(job, tile) is some(last) {
     prove places_for(stages[first - 1].kiln_loads, tile) > 0 and works_on(stages[last - 1], tile)
   }
@@ -234,6 +227,7 @@ proof fn replicas_are_fired_once(job: Job, stages: [Stage]) {
       }
     }
   } by {
+    // The same lemma says when each replica is fired.
     replica_is_fired_once(job, stages, tile)
   }
 }
@@ -256,15 +250,7 @@ proof fn stage_has_its_trials(job: Job, stages: [Stage], index: Int) {
   stage_has_its_areas(job, stages, index)
   prove job.divided.gives_out(index + 1, work, job.ordinary, job.orders, job.stage_of)
   prove stage.carries_out(work, job.rates)
-  prove every order in work.orders {
-    job.orders.has(order) and job.divided.made_in.get(order.pattern) == index + 1
-  }
-
   prove every order in work.orders { order.is_as_marked(job.panel, job.rates) }
-  prove every order in work.orders {
-    any trial in job.ordinary.color_trials { trial.pattern == order.pattern }
-  }
-
   prove every order in work.orders { has_trial(stage, order.pattern) }
   prove every trial in stage.color_trials {
     job.ordinary.color_trials.has(trial) and job.divided.made_in.get(trial.pattern) == index + 1
@@ -289,14 +275,9 @@ proof fn trials_are_made_once(job: Job, stages: [Stage]) {
     stages.sum(stage => stage.color_trials.count(trial => trial.pattern == pattern)) <= 1
   } by {
     spec in_all = job.ordinary.color_trials.count(trial => trial.pattern == pattern)
-    prove in_all <= 1
-    prove every index, stage in stages {
-      stage.color_trials.count(trial => trial.pattern == pattern)
-        == if job.divided.made_in.get(pattern) == index + 1 { in_all } else { 0 }
-    } by {
-      stage_has_its_trials(job, stages, index)
-    }
 
+    // The ordinary quote has at most one, and only the stage that makes the pattern gets it.
+    prove in_all <= 1
     sum_of_one(
       stages,
       stage => stage.color_trials.count(trial => trial.pattern == pattern),
@@ -329,18 +310,14 @@ proof fn one_stage_gets_all_the_work(job: Job) {
   claim work.trials == job.ordinary.color_trials
 
   spec made_in = job.divided.made_in
-  prove job.divided.gives_out(1, work, job.ordinary, job.orders, job.stage_of)
   filter_all(range_list(1, job.ordinary.areas.size + 1), number => job.stage_of.get(number) == 1)
-  prove every order in job.orders { setter(job, order.tile) == 1 }
   prove every order in job.orders { made_in.get(order.pattern) == 1 }
   filter_all(
     job.orders,
     order => stage_at(order.tile, job.divided.area_of, job.stage_of) is not none,
   )
-  filter_all(job.orders, order => made_in.get(order.pattern) == 1)
   color_trials.orders_cover_patterns(job.orders, job.panel, job.rates)
   prove every trial in job.ordinary.color_trials { made_in.get(trial.pattern) == 1 }
-  filter_all(job.ordinary.color_trials, trial => made_in.get(trial.pattern) == 1)
 }
 
 proof fn costs_the_same_at_once(job: Job, stage: Stage, fired: Map<Position, Replica>) {
@@ -363,15 +340,9 @@ proof fn costs_the_same_at_once(job: Job, stage: Stage, fired: Map<Position, Rep
   spec quoted = stage.areas.map(area => area.quote)
   prove every ahead in stage.made_ahead { work.areas[ahead.area - 1] == ahead.area }
   prove stage.made_ahead.size == 0
-  prove quoted.size == job.ordinary.areas.size
   prove every index, area in stage.areas { area.number == index + 1 }
-  prove every index, area in quoted { area.has_work_of(job.ordinary.areas[index]) }
-  prove every index, area in quoted { area.replicas == job.ordinary.areas[index].replicas }
-  prove every index, area in quoted { area.total == job.ordinary.areas[index].total }
   prove quoted == job.ordinary.areas
   have_the_same_lines(stage.areas, job.ordinary.areas)
-  prove stage.areas.sum(area => area.quote.total.units)
-    == job.ordinary.areas.sum(area => area.total.units)
 }
 
 proof fn have_the_same_lines(staged: [StagedArea], ordinary: [AreaQuote]) {

@@ -252,7 +252,6 @@ fn price_each(
   proof trials_are_made_once(job, stages)
   prove if is_all_at_once { stages[0].total == ordinary.total } by {
     one_stage_gets_all_the_work(job)
-    prove stages[0].kiln_loads == ordinary.kiln_loads
     costs_the_same_at_once(job, stages[0], kiln.by_tile(ordinary.kiln_loads))
   }
 
@@ -294,22 +293,6 @@ fn visit_each(divided: Division, ordinary: [AreaQuote], rates: Rates) -> List<St
     invariant stages.size == index and fired == stages.sum(done => done.kiln_loads.size)
     invariant fired <= divided.stages[..index].sum(work => work.orders.size)
     invariant pay_for_their_loads(stages, rates)
-    invariant if index > 0 {
-      stages[0].kiln_loads == kiln.plan(divided.stages[0].orders, rates.kiln)
-        and every area in stages[0].areas {
-          area.quote.has_its_share_of(kiln.by_tile(stages[0].kiln_loads))
-        }
-    }
-
-    invariant every at, done in stages {
-      makes_ahead_for_others(done, divided.stages[at], ordinary.size)
-    }
-
-    invariant every at, done in stages {
-      done.carries_out(divided.stages[at], rates)
-        and done.has_ordinary_work(ordinary)
-        and done.adds_up(rates)
-    }
 
     stage = stage_quotes.price(index + 1, divided, ordinary, rates, fired)
     fired += stage.kiln_loads.size

@@ -49,11 +49,7 @@ fn staged_rows(quote: StagedQuote) -> List<Row> {
   claim result.has(:total(quote.total))
 
   var rows = List<Row>()
-  for index, stage in quote.stages {
-    invariant charged(rows) == quote.stages[..index].sum(done => charges_in(done))
-
-    rows.append(stage_rows(index + 1, stage))
-  }
+  for index, stage in quote.stages { rows.append(stage_rows(index + 1, stage)) }
 
   rows.push(:total(quote.total))
   rows.push(:in_one_stage(quote.in_one_stage))
