@@ -56,6 +56,33 @@ This rule is used even where a cleverer packing would save a load. In a kiln for
 2, 2, 2 and 2 take three loads, though two could hold them. Any load may be part full, and costs the
 same. Its replicas share that equally, and the first ones in pay the odd cents.
 
+## Stages
+To quote the work in stages, give `--stage` once for each, in the order of the work.
+
+    tmp/tilequote example/panel.txt example/rates.json --stage 4 --stage 1-3
+
+That prints [example/quote_in_stages.txt](example/quote_in_stages.txt).
+
+| Value | The stage's areas |
+|-|-|
+| `1,4-6` | These numbers and ranges, in any order, with commas and no spaces |
+| `lifted` | Every lifted area |
+| `rest` | Every area that no other stage has, earlier or later |
+
+Areas keep their numbers from the ordinary quote. One that's in no stage costs nothing, and its replicas
+aren't made, but the map and the rates are still checked for it. A malformed value, a backward range, an
+area that doesn't exist or is given twice, a stage with no area and a second `rest` each exit with 2.
+
+- A stage pays for its own areas' setups and treatments.
+- A pattern is made all at once, in the first stage that needs it. That stage pays its color trial, and
+  for making and firing the replicas for later stages too, which it lists as made ahead.
+- Each stage fills its own kiln loads by the rule above, and shares none with another stage. Their
+  numbers run on through the stages.
+- Each stage is a separate visit, so both kinds of site minimum apply to it alone. What it makes ahead
+  counts toward the job's minimum.
+
+After the total comes the price of the same areas in one stage, which shows what waiting costs.
+
 ## The library
 In another Stet project, run `stet add DIR studio/tilequote`, where DIR is this folder and `studio` is
 any scope that you like. It needs no grants. [tilequote.stet](tilequote.stet) has all that you can
@@ -73,6 +100,10 @@ pub fn print_areas(rates_json: [u8]) {
 
 `price` fails with `UnpricedStep`, `UnpricedPattern` or `TooLarge`. A `Quote` says which tiles get
 each treatment, and `report_text` writes one out as the command does.
+
+`price_in_stages(panel, rates, [[4], [1, 2, 3]])` takes each stage as a list of area numbers, where area
+1 is the first of `price`'s `areas`. It may also fail with `BadStage`, which says which stage is wrong
+and why. `staged_report_text` writes out its `StagedQuote`.
 
 ## What's proved
 **Pricing.** These hold for every quote that `price` returns, for any panel and any rates.
@@ -106,14 +137,34 @@ A lifted area has an `L`, and every `L` or `M` that shares an edge with it. Thes
 (src/map_to_quote.stet) are stated on the map's text, and not on what the code makes of it.
 `parse_rates` accepts no pattern whose name a map would cut short.
 
-**The printed quote.** The charges that the report lists add up to its total, and an area's charges to
-that area's total. That's proved of the rows' amounts, and stops before they're turned into text.
+**Stages.** These hold for every quote in stages, for any panel, rates and stages.
 
-**The command.** The quote that it writes is the report for the two files that it was given. It exits
-with 3 if writing the quote or the help fails, and with 0 only if it has written one of them.
+- A stage has just the areas that were asked for. Each area is in one stage or is listed as not quoted,
+  and has the tiles, setup and treatments that it has in the ordinary quote.
+- A replica for a quoted area is charged once, and has one place in a load, in its own stage or an
+  earlier one. The stage that fires it pays for it. No other tile has a replica or a place.
+- A pattern that's fired has one trial, in the first stage that needs it, and all its replicas are fired
+  there, in as few loads as they need. No other pattern has a trial.
+- No load is empty or overfull, and no two of a stage's loads would fit in the kiln together. A load's
+  shares add up to its price, and are equal to within a cent. Its number runs on from those before it.
+- A stage's total is the sum of its parts, and each minimum adds just what that stage is short. The
+  stages add up to the total.
+- One stage with every area costs what the ordinary quote does. If every area is quoted, that's also
+  the amount that's given for the same areas in one stage.
+- Stages are refused if an area doesn't exist or is given twice, if one has no area, or if two have the
+  rest. A job that `price` refuses is refused in stages too. Any other is quoted, or else refused as too
+  large. That this only happens when it is too large is only tested.
 
-Reading a map and pricing it never panic, unless memory runs out. The proofs don't say how long a call
-takes, or that it ends.
+**The printed quote.** The charges that the report lists add up to its total, a stage's charges to that
+stage's total, and an area's to that area's. That's proved of the rows' amounts, and stops before
+they're turned into text.
+
+**The command.** The quote that it writes is the report for the two files that it was given, in
+the stages that it read. It exits with 3 if writing the quote or the help fails, and with 0 only if it
+has written one of them.
+
+Reading a map and pricing it, at once or in stages, never panic, unless memory runs out. The proofs
+don't say how long a call takes, or that it ends.
 
 ## What's only tested
 - Reading the rates from JSON, and that valid rates are accepted.
@@ -121,10 +172,15 @@ takes, or that it ends.
   the areas and the list of kiln loads. So is that writing it out never panics.
 - That the kiln is filled by the two steps above: which load a replica goes into, its place there, and
   that the first ones pay the odd cents.
+- Reading a `--stage` value, and which stage a refusal names.
+- In stages, the order of the areas and trials, the area that a replica is listed as made ahead for, the
+  lines for what was made earlier, and the price in one stage when some areas are left out.
 - The messages, the exit codes 1 and 2, and that the command prints a quote for every valid job.
 
 Apart from examples, whole quotes for generated panels and rates are compared with an independent
 model. For generated jobs with up to 30 treatments and 20 patterns, the kiln's loads and the printed
-quote are compared with plain versions, and the quote is added up again from its text. The built
-command is run on panels of 90,000 tiles, one of them with 45,000 patterns, and with a closed pipe, a
-closed output and a full disk. The library is added to a new project, which runs the example above.
+quote are compared with plain versions, and the quote is added up again from its text. The same is done
+in up to six stages, whose prices are compared with a model too. The built command is run on panels of
+90,000 tiles, one of them with 45,000 patterns and one in 10,001 stages, and with a closed pipe, a
+closed output and a full disk. The library is added to a new project, which runs the example
+above.
