@@ -41,6 +41,10 @@ spec fn area_totals_add_up(rows: [Row]) -> Bool {
   }
 }
 
+spec fn are_charges(rows: [Row]) -> Bool {
+  every row in rows { row is :charge(_, _, _) }
+}
+
 spec fn are_items(rows: [Row]) -> Bool {
   every row in rows { row is :charge(_, _, _) | :made_earlier(_, _, _) }
 }
@@ -188,7 +192,7 @@ fn replica_rows(replicas: [Replica], made_earlier: [MadeEarlier] = []) -> List<R
 }
 
 fn pattern_rows(replicas: [Replica]) -> List<Row> {
-  claim are_items(result)
+  claim are_charges(result)
   claim charged(result) == replicas.sum(replica => replica.price.units)
 
   groups = replicas.group_by(replica => replica.pattern)
@@ -207,7 +211,7 @@ fn pattern_rows(replicas: [Replica]) -> List<Row> {
 }
 
 fn firing_rows(replicas: [Replica]) -> List<Row> {
-  claim are_items(result)
+  claim are_charges(result)
   claim charged(result) == replicas.sum(replica => replica.firing.units)
 
   groups = replicas.group_by(replica => replica.load)
@@ -236,7 +240,7 @@ fn trial_rows(trials: [ColorTrial]) -> List<Row> {
 }
 
 fn minimum_rows(treatment_minimums: [TreatmentMinimum], job_minimum: TopUp?) -> List<Row> {
-  claim are_items(result)
+  claim are_charges(result)
   claim charged(result) == raised_by(treatment_minimums, job_minimum)
 
   var rows = treatment_minimums.map(minimum => top_up_row(minimum.treatment, minimum.top_up))
