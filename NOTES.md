@@ -1,7 +1,10 @@
 # Notes
 
 ## Open questions
-None.
+- In stages, should the whole job's VAT be the sum of the stages' VAT, or be rounded afresh on the whole
+  amount? They can differ by up to half a cent for each stage, and the ticket's cases fit both. It's the
+  sum, since each stage is invoiced separately and rule 11 has the stages add up to the total. So two
+  stages of 350.50 at 23% have 80.62 each and 161.24 in all, though 23% of 701.00 is 161.23.
 
 ## Rules that must always hold
 1. A tile is charged for each treatment at most once, even when several defects require it.
@@ -21,6 +24,8 @@ None.
     its quoted replicas need.
 11. Each stage adds up to the cent, and the stages add up to the total. One stage with every area costs
     what the ordinary quote does.
+12. VAT is charged once, on everything that the client pays for, and changes no other charge.
+13. Wherever VAT is shown, the amount before VAT and the VAT add up to the total below them.
 
 ## Other rules
 - A gap is a whole missing tile, so it always gets a replica. It gets just the `gap` steps, even in a
@@ -44,7 +49,12 @@ None.
 - A step that isn't among the treatments is refused, even if no tile needs it. So is an unknown or
   repeated field in the rates, and a pattern on the map that the rates don't price.
 - A map that isn't UTF-8 counts as a file that can't be read, and so do such rates.
-- No tax is added.
+- My prices and site minimums are before VAT. VAT comes last, at `vat_percent` of the amount before VAT,
+  to the nearest cent, and half a cent goes up. The total, each stage's total and the price in one stage
+  include it.
+- Unless `vat_percent` is 0 or left out, `Before VAT` and `VAT at 23%` go above the total and each stage's
+  total, even if the VAT comes to nothing.
+- A job that's too large to add up only once its VAT is added is refused too.
 - A stage's value is read before the files, so a malformed one or a backward range exits with 2 even if
   the map is wrong too. Its areas are checked only once the map and the rates have passed.
 - An area's number is just digits, and may have leading zeros. A range may be one area, as in `2-2`.
