@@ -54,6 +54,7 @@
   include it.
 - Unless `vat_percent` is 0 or left out, `Before VAT` and `VAT at 23%` go above the total and each stage's
   total, even if the VAT comes to nothing.
+- `vat_percent` is written without a point, like the kiln's capacity, so `23.0` is refused.
 - A job that's too large to add up only once its VAT is added is refused too.
 - A stage's value is read before the files, so a malformed one or a backward range exits with 2 even if
   the map is wrong too. Its areas are checked only once the map and the rates have passed.

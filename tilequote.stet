@@ -19,6 +19,7 @@ import ./src/schedule
 import ./src/stage_quotes
 import ./src/staged_quote
 import ./src/treatments
+import ./src/vat
 
 pub type Euros = money.Euros
 pub type Price = money.Price
@@ -37,6 +38,7 @@ pub type Setup = rates.Setup
 pub type Pattern = rates.Pattern
 pub type Kiln = rates.Kiln
 pub type Capacity = rates.Capacity
+pub type Percent = vat.Percent
 
 // The quote.
 pub type Quote = quote.Quote
@@ -48,6 +50,7 @@ pub type Load = kiln.Load
 pub type ColorTrial = color_trials.ColorTrial
 pub type TreatmentMinimum = minimums.TreatmentMinimum
 pub type TopUp = minimums.TopUp
+pub type Vat = vat.Vat
 
 // The quote in stages.
 pub type StagedQuote = staged_quote.StagedQuote

@@ -51,3 +51,17 @@ test "a caller can tell which stage was refused, and why" {
   expect_refusal([[1, 2], [1]], 2, :given_twice(1, 1))
   expect_refusal([[], [1]], 1, :no_area)
 }
+
+test "a caller can read the VAT in a quote, and in each stage" {
+  wall = parse_map(example_map.utf8_lossy())
+  her_rates = Rates { ..parse_rates(example_rates), vat_percent: 23 }
+  at_once = price(wall, her_rates)
+  expect at_once.vat == Vat { percent: 23, charged_on: 842.50, amount: 193.78 }
+  expect at_once.total == 1036.28
+
+  priced = price_in_stages(wall, her_rates, [[4], [1, 2, 3]])
+  expect priced.stages.map(stage => stage.vat.amount) == [80.50, 143.18]
+  expect priced.stages.map(stage => stage.total) == [430.50, 765.68]
+  expect priced.vat == Vat { percent: 23, charged_on: 972.50, amount: 223.68 }
+  expect (priced.total, priced.in_one_stage) == (1196.18, 1036.28)
+}

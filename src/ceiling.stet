@@ -1,11 +1,14 @@
 // The most that a job could cost, in cents. Claims use it to say when a quote can't be too large.
 import ./panel { Panel }
 import ./rates { Rates }
+import ./vat
 
 // The cost if each tile had every setup, treatment and replica, and a kiln load to itself, and the
-// job had every color trial and every treatment's minimum.
+// job had every color trial and every treatment's minimum. The job's minimum and VAT come on top.
 pub spec fn for_job(panel: Panel, rates: Rates) -> Int {
-  panel.tile_count() * for_tile(rates) + for_trials(rates) + for_minimums(rates)
+  charged = panel.tile_count() * for_tile(rates) + for_trials(rates) + for_minimums(rates)
+  before_vat = max(charged, rates.site_minimum.units)
+  before_vat + vat.due(before_vat, rates.vat_percent)
 }
 
 pub spec fn for_tile(rates: Rates) -> Int {

@@ -92,7 +92,7 @@ fn random_map(edit rng: Rng, patterns: [Text]) -> Text {
 
 // This is written by hand, so that it doesn't share a slip with the code that reads it.
 fn json_for(rates: Rates) -> Text {
-  Rates { treatments, steps, setup, patterns, kiln, site_minimum } = rates
+  Rates { treatments, steps, setup, patterns, kiln, site_minimum, vat_percent } = rates
   treatment_fields = treatments.map((name, it) => {
     "\"{name}\": \{\"per_tile\": {it.per_tile}{minimum_field(it.site_minimum)}}"
   })
@@ -115,6 +115,7 @@ fn json_for(rates: Rates) -> Text {
       "patterns": \{{pattern_fields.join(", ")}},
       "kiln": \{"capacity": {kiln.capacity}, "per_load": {kiln.per_load}}
       {minimum_field(site_minimum)}
+      {vat_field(vat_percent)}
     }
     """
 }
@@ -122,6 +123,10 @@ fn json_for(rates: Rates) -> Text {
 // A minimum is optional, so one of nothing is left out.
 fn minimum_field(minimum: Price) -> Text {
   if minimum == 0 { "" } else { ", \"site_minimum\": {minimum}" }
+}
+
+fn vat_field(percent: Int) -> Text {
+  if percent == 0 { "" } else { ", \"vat_percent\": {percent}" }
 }
 
 fn json_list(names: [Text]) -> Text { "[{names.map(name => "\"{name}\"").join(", ")}]" }

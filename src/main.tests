@@ -1,7 +1,7 @@
 // These tests run the real main on a simulated machine.
 import server/scenarios { CommandResult, run_command, write_file }
 import ./jobs { random_job, random_stages }
-import ./samples { example_map, rates_json }
+import ./samples { example_map, rates_json, rates_json_with_vat }
 
 // Runs a test's commands on a machine that has this map and the sample rates.
 fn with_map(map: Str, scene: fn()) {
@@ -200,6 +200,22 @@ test "a mistake in the rates is named" with scenarios {
 
     write_file("rates", rates_json.replace(`"bond": `, `"glue": `))
     expect run_command("map rates") == refusal(1, `the step "bond" isn't among the treatments`)
+  })
+}
+
+test "a wrong rate of VAT is named, and no quote is printed" with scenarios {
+  (value, reason) = each(
+    ("-1", "has to be a whole number from 0 to 100"),
+    ("101", "has to be a whole number from 0 to 100"),
+    ("6.5", "must be a whole number"),
+    (`"23"`, "must be a whole number"),
+    ("23.0", "must be a whole number, without a point"),
+    ("null", "is null"),
+  )
+  with_map(example_map.utf8_lossy(), () => {
+    write_file("rates", rates_json_with_vat(value))
+    expect run_command(each("map rates", "map rates --stage rest"))
+      == refusal(1, "rates: vat_percent: {reason}")
   })
 }
 

@@ -11,6 +11,7 @@ import ./money { Price, TooLarge }
 import ./panel { Panel, Position }
 import ./rates { Rates, follows_order }
 import ./replicas { needs_replica, prices_every_pattern }
+import ./vat { Vat }
 
 pub data Quote {
   areas: List<AreaQuote>,
@@ -18,7 +19,8 @@ pub data Quote {
   color_trials: List<ColorTrial>,
   treatment_minimums: List<TreatmentMinimum>,
   job_minimum: TopUp?,
-  total: Price,
+  vat: Vat,
+  total: Price,  // This includes the VAT.
 }
 
 pub data UnpricedStep { name: Text }
@@ -53,7 +55,8 @@ spec fn Quote.fires_every_replica(self, rates: Rates) -> Bool {
     and (every index, load in @kiln_loads { load.is_paid_and_fits(index + 1, rates.kiln) })
 }
 
-// The total is the sum of the parts that are shown, and it's raised only as far as her minimum.
+// The amount before VAT is the sum of the parts that are shown, and it's raised only as far as her
+// minimum. The total is that and its VAT.
 internal spec fn Quote.adds_up(self, rates: Rates) -> Bool {
   parts = @areas.sum(area => area.total.units)
     + @color_trials.sum(trial => trial.price.units)
@@ -61,8 +64,9 @@ internal spec fn Quote.adds_up(self, rates: Rates) -> Bool {
   raised_by = if @job_minimum is some(top_up) { top_up.amount.units } else { 0 }
 
   (every area in @areas { area.adds_up(rates) })
-    and @total.units == parts + raised_by
-    and @total.units == if @areas.size == 0 { parts } else { max(parts, rates.site_minimum.units) }
+    and @vat.is_added_to(parts + raised_by, rates.vat_percent, @total)
+    and @vat.charged_on.units
+      == if @areas.size == 0 { parts } else { max(parts, rates.site_minimum.units) }
 }
 
 // Color trials and treatments' minimums are in the order of the rates.
@@ -76,7 +80,7 @@ spec fn Quote.explains_minimums(self, rates: Rates) -> Bool {
   lines = @areas.flat_map(area => area.treatments)
   (every minimum in @treatment_minimums { minimum.shows_its_working(lines, rates) })
     and if @job_minimum is some(top_up) {
-      top_up.raises(@total.units - top_up.amount.units, rates.site_minimum)
+      top_up.raises(@vat.charged_on.units - top_up.amount.units, rates.site_minimum)
     } else {
       true
     }
@@ -160,6 +164,14 @@ pub fn price(panel: Panel, rates: Rates) -> Quote {
 
   // A sound panel needs no visit, so it has no minimum.
   job_minimum = if areas.is_empty() { none } else { minimums.top_up(charged, rates.site_minimum) }
-  total = job_minimum?.minimum else charged
-  Quote { areas, kiln_loads, color_trials: trials, treatment_minimums, job_minimum, total }
+  tax = vat.on(job_minimum?.minimum else charged, rates.vat_percent)
+  Quote {
+    areas,
+    kiln_loads,
+    color_trials: trials,
+    treatment_minimums,
+    job_minimum,
+    vat: tax,
+    total: vat.total(tax),
+  }
 }

@@ -1,4 +1,5 @@
 import ./damage_map
+import ./jobs { random_job }
 import ./money { Euros, TooLarge }
 import ./samples { sample_rates }
 
@@ -17,6 +18,7 @@ test "a sound panel costs nothing, whatever the minimums" {
     color_trials: [],
     treatment_minimums: [],
     job_minimum: none,
+    vat: Vat { percent: 0, charged_on: 0, amount: 0 },
     total: 0,
   }
 }
@@ -92,4 +94,27 @@ test "a total that's too large is refused" {
   rates.setup.lifted = Euros.units(Int.max_value() / 2)
   expect quote_for("L L", rates).areas.size == 1
   expect quote_for("L . L", rates) fails TooLarge {}
+}
+
+test "VAT is charged on what the minimums add, and doesn't count toward them" {
+  priced = quote_for("L L L L L", Rates { ..sample_rates(), vat_percent: 23 })
+  expect priced.job_minimum == TopUp { minimum: 350, charged: 302.50, amount: 47.50 }
+  expect priced.vat == Vat { percent: 23, charged_on: 350, amount: 80.50 }
+  expect priced.total == 430.50
+}
+
+test "VAT changes no other charge" (seed: u64, vat_percent: vat.Percent) {
+  job = random_job(seed)
+  without = quote_for(job.map, Rates { ..job.rates, vat_percent: 0 })
+  priced = quote_for(job.map, Rates { ..job.rates, vat_percent })
+  expect priced.vat.charged_on == without.total
+  expect Quote { ..priced, vat: without.vat, total: without.total } == without
+}
+
+test "a total that's too large only with its VAT is refused" {
+  var rates = Rates { ..sample_rates(), vat_percent: 100 }
+  rates.site_minimum = Euros.units(Int.max_value() / 2)
+  expect quote_for("C", rates).total.units == Int.max_value() - 1
+  rates.site_minimum += 0.01
+  expect quote_for("C", rates) fails TooLarge {}
 }

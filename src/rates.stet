@@ -3,6 +3,7 @@ import json { Json }
 import ./map_meaning { words_in }
 import ./money { Price }
 import ./panel { Condition, Defects }
+import ./vat { Percent }
 
 pub data Rates {
   treatments: Map<Text, Treatment>,  // A quote lists them in this order.
@@ -10,7 +11,8 @@ pub data Rates {
   setup: Setup,
   patterns: Map<Text, Pattern>,
   kiln: Kiln,
-  site_minimum: Price = 0,  // The least that a job costs.
+  site_minimum: Price = 0,   // The least that a job costs.
+  vat_percent: Percent = 0,  // Every price and minimum above is before VAT.
 }
 
 pub data Treatment {

@@ -1,5 +1,5 @@
 import ./jobs { random_job }
-import ./samples { rates_json, sample_rates }
+import ./samples { rates_json, rates_json_with_vat, sample_rates }
 
 fn required(condition: Condition) -> List<Text> {
   rates = sample_rates()
@@ -50,6 +50,12 @@ test "rates that can't be right are refused" {
   expect complaint(`"bond": `, `"fill": `) == "treatments.fill: appears twice"
   expect complaint(`"capacity": 3`, `"capacity": 0`) == "kiln.capacity: has to be at least 1"
   expect complaint("in_place", "inplace").ends_with("Did you mean in_place?")
+}
+
+test "the rate of VAT is from 0 to 100, and is 0 if it's left out" {
+  percent = each(0, 1, 23, 100)
+  expect parse(rates_json_with_vat("{percent}")).vat_percent == percent
+  expect sample_rates().vat_percent == 0
 }
 
 test "a pattern's name is one word, of any characters but #" {

@@ -7,6 +7,7 @@ import ./minimums { TopUp, TreatmentMinimum, covers_shortfalls, total_shortfall 
 import ./money { Price }
 import ./panel { Position }
 import ./rates { Rates }
+import ./vat { Vat }
 
 pub data Stage {
   areas: List<StagedArea>,
@@ -15,7 +16,8 @@ pub data Stage {
   color_trials: List<ColorTrial>,
   treatment_minimums: List<TreatmentMinimum>,
   job_minimum: TopUp?,
-  total: Price,
+  vat: Vat,
+  total: Price,  // This includes the VAT.
 }
 
 pub data StagedArea {
@@ -65,8 +67,8 @@ pub spec fn Stage.has_ordinary_work(self, ordinary: [AreaQuote]) -> Bool {
   }
 }
 
-// The total is the sum of the parts that are shown, and each minimum adds just what this stage is
-// short of it.
+// The amount before VAT is the sum of the parts that are shown, and each minimum adds just what
+// this stage is short of it. The total is that and its VAT.
 pub spec fn Stage.adds_up(self, rates: Rates) -> Bool {
   parts = @areas.sum(area => area.quote.total.units)
     + @made_ahead.sum(ahead => ahead.cents())
@@ -82,8 +84,9 @@ pub spec fn Stage.adds_up(self, rates: Rates) -> Bool {
     )
     and @treatment_minimums.sum(it => it.top_up.amount.units)
       == total_shortfall(@areas.flat_map(area => area.quote.treatments), rates)
-    and @total.units == parts + raised_by
-    and @total.units == if @areas.size == 0 { parts } else { max(parts, rates.site_minimum.units) }
+    and @vat.is_added_to(parts + raised_by, rates.vat_percent, @total)
+    and @vat.charged_on.units
+      == if @areas.size == 0 { parts } else { max(parts, rates.site_minimum.units) }
 }
 
 // Whether a stage has just these areas and trials, and fires just these orders, by the kiln's
@@ -162,7 +165,7 @@ pub fn price(
   ])
 
   job_minimum = if areas.is_empty() { none } else { minimums.top_up(charged, rates.site_minimum) }
-  total = job_minimum?.minimum else charged
+  tax = vat.on(job_minimum?.minimum else charged, rates.vat_percent)
   Stage {
     areas,
     made_ahead,
@@ -170,7 +173,8 @@ pub fn price(
     color_trials: work.trials,
     treatment_minimums,
     job_minimum,
-    total,
+    vat: tax,
+    total: vat.total(tax),
   }
 }
 

@@ -13,12 +13,14 @@ import ./rates { Rates }
 import ./replicas { Order, is_marked_for, needs_replica }
 import ./schedule { BadStage, Choice, Schedule, are_valid, asks_for }
 import ./stage_quotes { Stage, StagedArea, is_sound }
+import ./vat { Vat }
 
 pub data StagedQuote {
   ordinary: Quote,  // The whole panel at once, which gives the areas their numbers.
   stages: List<Stage>,
-  total: Price,
-  in_one_stage: Price,  // What the same areas would cost if none had to wait.
+  vat: Vat,             // The sum of the stages' VAT, which is rounded for each of them.
+  total: Price,         // This includes the VAT.
+  in_one_stage: Price,  // What the same areas would cost, with VAT, if none had to wait.
   areas_not_quoted: List<Int>,
 }
 
@@ -148,6 +150,14 @@ pub fn price(panel: Panel, rates: Rates, choices: [Choice]) -> StagedQuote {
     result.total.units == result.stages.sum(stage => stage.total.units)
   }
 
+  // The whole job's VAT is what the stages charge, and none is added on top of theirs.
+  claim if succeeds {
+    result.vat.percent == rates.vat_percent
+      and result.vat.charged_on.units == result.stages.sum(stage => stage.vat.charged_on.units)
+      and result.vat.amount.units == result.stages.sum(stage => stage.vat.amount.units)
+      and result.total.units == result.vat.charged_on.units + result.vat.amount.units
+  }
+
   // One stage with every area costs what the ordinary quote does.
   claim if succeeds and result.areas_not_quoted.is_empty() {
     result.in_one_stage == result.ordinary.total
@@ -159,6 +169,12 @@ pub fn price(panel: Panel, rates: Rates, choices: [Choice]) -> StagedQuote {
   orders = replicas.orders(panel, rates)
   stages = price_each(proof_only(panel), rates, ordinary, orders, stage_of, choices.size)
   total = money.total(stages.map(stage => stage.total))
+  tax = Vat {
+    percent: rates.vat_percent,
+    charged_on: money.total(stages.map(stage => stage.vat.charged_on)),
+    amount: money.total(stages.map(stage => stage.vat.amount)),
+  }
+
   in_one_stage =
     price_each(proof_only(panel), rates, ordinary, orders, all_at_once(stage_of), 1)[0].total
   numbers = List.filled_by(ordinary.areas.size, index => index + 1)
@@ -170,7 +186,7 @@ pub fn price(panel: Panel, rates: Rates, choices: [Choice]) -> StagedQuote {
       == if 1 <= number <= ordinary.areas.size and not stage_of.has(number) { 1 } else { 0 }
   }
 
-  StagedQuote { ordinary, stages, total, in_one_stage, areas_not_quoted }
+  StagedQuote { ordinary, stages, vat: tax, total, in_one_stage, areas_not_quoted }
 }
 
 pub fn price_by_numbers(panel: Panel, rates: Rates, stages: [List<Int>]) -> StagedQuote {

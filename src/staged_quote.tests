@@ -133,6 +133,7 @@ test "one stage with every area is the ordinary quote" (seed: u64) {
     color_trials: stage.color_trials,
     treatment_minimums: stage.treatment_minimums,
     job_minimum: stage.job_minimum,
+    vat: priced.vat,
     total: priced.total,
   }
 }
@@ -155,4 +156,33 @@ test "stages whose minimums are too large to add up are refused" {
   rates.site_minimum = Euros.units(Int.max_value())
   expect quote_for("C . C", [[1, 2]], rates).total == rates.site_minimum
   expect quote_for("C . C", [[1], [2]], rates) fails TooLarge {}
+}
+
+test "VAT changes no other charge of a stage" (
+  seed: u64,
+  other_seed: u64,
+  vat_percent: vat.Percent,
+) {
+  job = random_job(seed)
+  stages = random_stages(other_seed, quote.price(damage_map.parse(job.map), job.rates).areas.size)
+  without = quote_for(job.map, stages, Rates { ..job.rates, vat_percent: 0 })
+  priced = quote_for(job.map, stages, Rates { ..job.rates, vat_percent })
+  expect priced.vat.charged_on == without.total
+  for index, stage in priced.stages {
+    plain = without.stages[index]
+    expect stage.vat.charged_on == plain.total
+    expect Stage { ..stage, vat: plain.vat, total: plain.total } == plain
+  }
+}
+
+test "the stages add up to the total, even if each one's VAT was rounded up" {
+  priced = quote_for("C . C", [[1], [2]], Rates {
+    ..sample_rates(),
+    site_minimum: 350.50,
+    vat_percent: 23,
+  })
+
+  expect priced.stages.map(stage => stage.vat.amount) == [80.62, 80.62]  // 80.615
+  expect priced.vat == Vat { percent: 23, charged_on: 701, amount: 161.24 }
+  expect priced.total == 862.24
 }

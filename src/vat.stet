@@ -9,6 +9,14 @@ pub data Vat { percent: Percent, charged_on: Price, amount: Price }
 // That percent of an amount in cents, to the nearest cent. Half a cent goes up.
 pub spec fn due(cents: Int, percent: Percent) -> Int { (cents * percent + 50) / 100 }
 
+// Whether this is the VAT on just this many cents, and the total is the two together.
+pub spec fn Vat.is_added_to(self, cents: Int, percent: Percent, total: Price) -> Bool {
+  @percent == percent
+    and @charged_on.units == cents
+    and @amount.units == due(cents, percent)
+    and total.units == cents + @amount.units
+}
+
 pub fn on(charged: Price, percent: Percent) -> Vat {
   claim result.percent == percent and result.charged_on == charged
   claim result.amount.units == due(charged.units, percent)
@@ -20,6 +28,9 @@ pub fn on(charged: Price, percent: Percent) -> Vat {
   amount = charged.mul_div(percent, 100, :half_up) else panic("VAT is no more than the amount")
   Vat { percent, charged_on: charged, amount }
 }
+
+// The amount with its VAT.
+pub fn total(tax: Vat) -> Price { money.total([tax.charged_on, tax.amount]) }
 
 test "VAT goes to the nearest cent, and half a cent goes up" {
   expect on(350, 23) == Vat { percent: 23, charged_on: 350, amount: 80.50 }
