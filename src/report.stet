@@ -13,6 +13,7 @@ import ./rates { Rates }
 import ./schedule { Choice }
 import ./stage_quotes { MadeEarlier, Stage }
 import ./staged_quote { StagedQuote }
+import ./vat { Percent, Vat }
 
 // A line in the table of charges. A charge's `working` says how its amount was worked out.
 type Row =
@@ -21,6 +22,8 @@ type Row =
   | charge(description: Text, working: Text, amount: Price)
   | made_earlier(description: Text, count: Int, stage: Int)
   | area_total(Price)
+  | before_vat(Price)
+  | vat(percent: Percent, amount: Price)
   | stage_total(stage: Int, amount: Price)
   | total(Price)
   | in_one_stage(Price)
@@ -61,10 +64,12 @@ spec fn raised_by(treatment_minimums: [TreatmentMinimum], job_minimum: TopUp?) -
     + if job_minimum is some(top_up) { top_up.amount.units } else { 0 }
 }
 
-// The charges that are listed add up to the total, and each area's to its own total.
+// The charges that are listed add up to the total, with its VAT, and each area's to its own total.
 pub proof fn listed_charges_add_up(panel: Panel, rates: Rates) {
   claim if quote.price(panel, rates) returns priced and rows_for(priced) returns rows {
-    rows.last() is some(:total(total)) and total == priced.total and charged(rows) == total.units
+    rows.last() is some(:total(total))
+      and total == priced.total
+      and charged(rows) + priced.vat.amount.units == total.units
   }
 
   claim if quote.price(panel, rates) returns priced and rows_for(priced) returns rows {
@@ -116,6 +121,8 @@ fn Row.cells(self) -> List<Text> {
     :charge(description, working, amount) => ["  {description}", working, "{amount}"]
     :made_earlier(description, count, stage) => ["  {description}: {count} made in stage {stage}"]
     :area_total(amount) => ["  Area total", "", "{amount}"]
+    :before_vat(amount) => ["Before VAT", "", "{amount}"]
+    :vat(percent, amount) => ["VAT at {percent}%", "", "{amount}"]
     :stage_total(stage, amount) => ["Stage {stage} total", "", "{amount}"]
     :total(amount) => ["Total in euros", "", "{amount}"]
     :in_one_stage(amount) => ["The same areas in one stage", "", "{amount}"]
@@ -152,6 +159,7 @@ fn rows_for(quote: Quote) -> List<Row> {
 
   rows.append(section("Color trials", trial_rows(quote.color_trials)))
   rows.append(section("Site minimums", minimum_rows(quote.treatment_minimums, quote.job_minimum)))
+  rows.append(vat_rows(quote.vat))
   rows.push(:total(quote.total))
   rows
 }
@@ -250,6 +258,11 @@ fn minimum_rows(treatment_minimums: [TreatmentMinimum], job_minimum: TopUp?) -> 
 
 fn top_up_row(description: Str, top_up: TopUp) -> Row {
   :charge(description, "{top_up.minimum} - {top_up.charged}", top_up.amount)
+}
+
+// These go just above the total that includes this VAT.
+fn vat_rows(tax: Vat) -> List<Row> {
+  if tax.percent == 0 { [] } else { [:before_vat(tax.charged_on), :vat(tax.percent, tax.amount)] }
 }
 
 fn loading_list(rows: [List<Text>]) -> Text {

@@ -7,9 +7,9 @@ import ./samples { example_map, sample_rates }
 import ./schedule
 import ./staged_quote
 
-data Printed { lines: List<Text> }
+pub data Printed { lines: List<Text> }
 
-fn with_single_spaces(text: Str) -> Printed {
+pub fn with_single_spaces(text: Str) -> Printed {
   Printed { lines: text.lines().map(line => line.words().list().join(" ")) }
 }
 
@@ -24,7 +24,7 @@ fn Printed.sections(self) -> List<List<Text>> {
 }
 
 // A line for each section between the plan and the loads. An area has just its number and total.
-fn Printed.outline(self) -> List<Text> {
+pub fn Printed.outline(self) -> List<Text> {
   @sections()[1..].filter(lines => not lines[0].starts_with("Kiln load")).map(lines => {
     if lines[0].starts_with("Area ") {
       "{lines[0].cut(':').0}{lines[lines.size - 1].trim_prefix("Area total")}"
@@ -34,7 +34,7 @@ fn Printed.outline(self) -> List<Text> {
   })
 }
 
-fn Printed.loads(self) -> List<Text> { @sections().last() else [] }
+pub fn Printed.loads(self) -> List<Text> { @sections().last() else [] }
 
 fn Printed.replicas(self, area: Int) -> List<Text> {
   lines = @sections().first_where(it => it[0].starts_with("Area {area}:")) else []

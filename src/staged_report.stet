@@ -8,18 +8,19 @@ spec fn charges_in(stage: Stage) -> Int {
     + raised_by(stage.treatment_minimums, stage.job_minimum)
 }
 
-// The charges that are listed add up to the total, each stage's to that stage's total, and each
-// area's to its own.
+// The charges that are listed add up to the total and each stage's to that stage's total, with
+// their VAT, and each area's to its own.
 pub proof fn staged_charges_add_up(panel: Panel, rates: Rates, choices: [Choice]) {
   claim if staged_quote.price(panel, rates, choices) returns priced
       and staged_rows(priced) returns rows {
-    rows.has(:total(priced.total)) and charged(rows) == priced.total.units
+    rows.has(:total(priced.total)) and charged(rows) + priced.vat.amount.units == priced.total.units
   }
 
   claim if staged_quote.price(panel, rates, choices) returns priced {
     every index, stage in priced.stages {
       if stage_rows(index + 1, stage) returns rows {
-        rows.has(:stage_total(index + 1, stage.total)) and charged(rows) == stage.total.units
+        rows.has(:stage_total(index + 1, stage.total))
+          and charged(rows) + stage.vat.amount.units == stage.total.units
       }
     }
   }
@@ -35,7 +36,7 @@ pub proof fn staged_charges_add_up(panel: Panel, rates: Rates, choices: [Choice]
   }
 
   if staged_quote.price(panel, rates, choices) returns priced {
-    prove every stage in priced.stages { charges_in(stage) == stage.total.units }
+    prove every stage in priced.stages { charges_in(stage) == stage.vat.charged_on.units }
   }
 }
 
@@ -51,6 +52,7 @@ fn staged_rows(quote: StagedQuote) -> List<Row> {
   var rows = List<Row>()
   for index, stage in quote.stages { rows.append(stage_rows(index + 1, stage)) }
 
+  rows.append(vat_rows(quote.vat))
   rows.push(:total(quote.total))
   rows.push(:in_one_stage(quote.in_one_stage))
   rows
@@ -77,6 +79,7 @@ fn stage_rows(number: Int, stage: Stage) -> List<Row> {
 
   rows.append(section("Color trials", trial_rows(stage.color_trials)))
   rows.append(section("Site minimums", minimum_rows(stage.treatment_minimums, stage.job_minimum)))
+  rows.append(vat_rows(stage.vat))
   rows.push(:stage_total(number, stage.total))
   rows.push(:blank)
   rows
