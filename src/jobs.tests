@@ -67,6 +67,7 @@ fn random_rates(edit rng: Rng) -> Rates {
     patterns,
     kiln: Kiln { capacity: 1 + rng.below(12), per_load: random_price(edit rng) },
     site_minimum: Euros.units(rng.below(10.pow(rng.below(14)))),
+    vat_percent: if rng.below(3) == 0 { 0 } else { 1 + rng.below(100) },
   }
 }
 

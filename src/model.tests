@@ -21,6 +21,7 @@ table Tile      | marks: Str | pattern: Str {
 
 type Step = clean | fill | set
 type Cents = Int where 0 <= it <= 20_000
+type Percent = Int where 0 <= it <= 100
 type Few = Int where 1 <= it <= 5
 
 // The arrays have an item for each Step, for each mark in "CGLXM", or for the border and the field.
@@ -35,9 +36,10 @@ data Terms {
   capacity: Few,
   per_load: Cents,
   least_job: Cents,
+  vat_percent: Percent,
 }
 
-data Totals { areas: List<Int>, loads: Int, trials: Int, minimums: Int, total: Int }
+data Totals { areas: List<Int>, loads: Int, trials: Int, minimums: Int, vat: Int, total: Int }
 
 fn share_an_edge(a: Int, b: Int, width: Int) -> Bool {
   (a / width - b / width).abs() + (a % width - b % width).abs() == 1
@@ -86,6 +88,12 @@ fn area_labels(tiles: [Tile], is_lifted: [Bool], width: Int) -> List<Int> {
 fn gets(tile: Tile, step: Step, terms: Terms) -> Bool {
   marks = if tile.marks.has('X') { "X" } else { tile.marks }
   marks.bytes.any(mark => "CGLXM".find(mark) is some(kind) and terms.steps[kind].has(step))
+}
+
+// Works in hundredths of a cent, and goes up to the next cent from 50 of them.
+pub fn plain_vat(cents: Int, percent: Int) -> Int {
+  exact = cents * percent
+  exact / 100 + if exact % 100 >= 50 { 1 } else { 0 }
 }
 
 fn model(tiles: [Tile], width: Int, terms: Terms) -> Totals {
@@ -141,8 +149,16 @@ fn model(tiles: [Tile], width: Int, terms: Terms) -> Totals {
   }
 
   work = areas.values().sum() + trials
-  total = if areas.is_empty() { 0 } else { max(work + minimums, terms.least_job) }
-  Totals { areas: areas.values(), loads: loads.size, trials, minimums: total - work, total }
+  before_vat = if areas.is_empty() { 0 } else { max(work + minimums, terms.least_job) }
+  vat = plain_vat(before_vat, terms.vat_percent)
+  Totals {
+    areas: areas.values(),
+    loads: loads.size,
+    trials,
+    minimums: before_vat - work,
+    vat,
+    total: before_vat + vat,
+  }
 }
 
 fn euros(cents: Cents) -> Price { Euros.units(cents) }
@@ -174,6 +190,7 @@ fn rates_of(terms: Terms) -> Rates {
     ]),
     kiln: Kiln { capacity: terms.capacity, per_load: euros(terms.per_load) },
     site_minimum: euros(terms.least_job),
+    vat_percent: terms.vat_percent,
   }
 }
 
@@ -192,6 +209,7 @@ fn actual(tiles: [Tile], width: Int, terms: Terms) -> Totals {
     trials: priced.color_trials.sum(trial => trial.price.units),
     minimums: priced.treatment_minimums.sum(minimum => minimum.top_up.amount.units)
       + (priced.job_minimum?.amount else 0).units,
+    vat: priced.vat.amount.units,
     total: priced.total.units,
   }
 }

@@ -100,13 +100,24 @@ fn plain_extras(
   lines
 }
 
+fn plain_total(label: Text, tax: Vat, total: Price, rates: Rates) -> List<List<Text>> {
+  var lines = List<List<Text>>()
+  if rates.vat_percent > 0 {
+    lines.push(["Before VAT", "", euros(total.units - tax.amount.units)])
+    lines.push(["VAT at {rates.vat_percent}%", "", euros(tax.amount.units)])
+  }
+
+  lines.push([label, "", euros(total.units)])
+  lines
+}
+
 fn plain_charges(priced: Quote, rates: Rates) -> Text {
   var lines = List<List<Text>>()
   for index, area in priced.areas { lines.append(plain_area(index + 1, area, [], rates)) }
   lines.append(
     plain_extras(priced.color_trials, priced.treatment_minimums, priced.job_minimum, rates)
   )
-  lines.push(["Total in euros", "", euros(priced.total.units)])
+  lines.append(plain_total("Total in euros", priced.vat, priced.total, rates))
   in_columns(lines)
 }
 
@@ -127,10 +138,11 @@ fn plain_stages(priced: StagedQuote, rates: Rates) -> Text {
     lines.append(
       plain_extras(stage.color_trials, stage.treatment_minimums, stage.job_minimum, rates)
     )
-    lines.append([["Stage {index + 1} total", "", euros(stage.total.units)], []])
+    lines.append(plain_total("Stage {index + 1} total", stage.vat, stage.total, rates))
+    lines.push([])
   }
 
-  lines.push(["Total in euros", "", euros(priced.total.units)])
+  lines.append(plain_total("Total in euros", priced.vat, priced.total, rates))
   lines.push(["The same areas in one stage", "", euros(priced.in_one_stage.units)])
   left_out = priced.areas_not_quoted.map(number => " {number}").join("")
   in_columns(lines) + if left_out.is_empty() { "" } else { "Areas not quoted:{left_out}\n" }
@@ -181,10 +193,18 @@ fn expect_to_add_up(printed: Str) {
   (_, some(after_plan)) = printed.cut_text("\n\n") else panic("there's no plan")
   (charges, some(rest)) = after_plan.cut_text("Total in euros") else panic("there's no total")
   var in_section = 0, in_all = 0, shares = 0, in_earlier_stages = 0
+  var before_vat: Int? = none, vat = 0, stages_vat = 0
   for line in charges.lines() {
-    if line.words().list() is ["Stage", _, "total", amount] {
-      expect cents_in(amount) == in_all - in_earlier_stages
-      in_earlier_stages = in_all
+    match line.words().list() {
+      ["Before", "VAT", amount] => before_vat = cents_in(amount)
+      ["VAT", "at", _, amount] => vat = cents_in(amount)
+      ["Stage", _, "total", amount] => {
+        if before_vat.take() is some(shown) { expect shown == in_all - in_earlier_stages }
+        expect cents_in(amount) == in_all - in_earlier_stages + vat
+        in_earlier_stages = in_all
+        stages_vat += replace(edit vat, 0)
+      }
+      else => {}
     }
 
     if line.contains(" made in stage ") { continue }
@@ -211,7 +231,9 @@ fn expect_to_add_up(printed: Str) {
     in_all += amount
   }
 
-  expect cents_in(rest.lines()[0].trim()) == in_all
+  if before_vat is some(shown) { expect shown == in_all }
+  if charges.contains("Stage 1 total") { expect vat == stages_vat }
+  expect cents_in(rest.lines()[0].trim()) == in_all + vat
 
   loads = rest.lines().filter(line => line.starts_with("Kiln load"))
   expect loads.sum(line => cents_in(line.words().list()[3].trim_suffix(","))) == shares

@@ -1,6 +1,7 @@
 import ./damage_map
 import ./jobs { random_job, random_stages }
 import ./kiln { plain_loads }
+import ./model { plain_vat }
 import ./money { Euros, TooLarge }
 import ./panel { Position }
 import ./quote { UnpricedStep }
@@ -18,6 +19,7 @@ data Visit {
   made_ahead: List<(Int, Int)>,
   loads: List<List<Position>>,
   trials: List<Text>,
+  vat: Int,
   total: Int,
 }
 
@@ -44,7 +46,16 @@ fn model(ordinary: Quote, rates: Rates, stages: [List<Int>]) -> List<Visit> {
       }
     }
 
-    var visit = Visit { areas: [], made_earlier: [], made_ahead: [], loads, trials, total: 0 }
+    var visit = Visit {
+      areas: [],
+      made_earlier: [],
+      made_ahead: [],
+      loads,
+      trials,
+      vat: 0,
+      total: 0,
+    }
+
     var treated = Map<Text, Int>()
     for number in quoted {
       area = ordinary.areas[number - 1]
@@ -78,7 +89,9 @@ fn model(ordinary: Quote, rates: Rates, stages: [List<Int>]) -> List<Visit> {
       made_in[name] = index + 1
     }
 
-    visit.total = max(paid, rates.site_minimum.units)
+    before_vat = max(paid, rates.site_minimum.units)
+    visit.vat = plain_vat(before_vat, rates.vat_percent)
+    visit.total = before_vat + visit.vat
     visits.push(visit)
   }
 
@@ -96,6 +109,7 @@ fn visit_of(stage: Stage) -> Visit {
     }),
     loads: stage.kiln_loads.map(load => load.replicas.map(it => it.tile)),
     trials: stage.color_trials.map(trial => trial.pattern),
+    vat: stage.vat.amount.units,
     total: stage.total.units,
   }
 }
@@ -109,6 +123,7 @@ test "a quote in stages matches the model" (seed: u64, other_seed: u64) {
 
   expected = model(ordinary, job.rates, stages)
   expect priced.stages.map(stage => visit_of(stage)) == expected
+  expect priced.vat.amount.units == expected.sum(visit => visit.vat)
   expect priced.total.units == expected.sum(visit => visit.total)
   expect priced.in_one_stage.units
     == if quoted.is_empty() { 0 } else { model(ordinary, job.rates, [quoted])[0].total }

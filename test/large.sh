@@ -20,12 +20,13 @@ expect_quote() {
   "$PROGRAM" map "$2" $4 > out
   grep -q "^Total in euros  *$3\$" out || { echo "$1: $(grep '^Total' out)"; exit 1; }
 
-  # The printed charges have to add up to that total too.
+  # The printed charges, and the last VAT that's shown, have to add up to that total too.
   awk '
     { cents = $NF; sub(/\./, "", cents) }
     /^Area [0-9]*:/ { is_past_plan = 1 }
     is_past_plan && /^  / && !/^  Area total/ && !/ made in stage / { charged += cents }
-    /^Total in euros/ { exit charged != cents + 0 }
+    /^VAT at / { vat = cents }
+    /^Total in euros/ { exit charged + vat != cents + 0 }
   ' out || { echo "$1: the printed charges don't add up"; exit 1; }
 }
 
@@ -78,3 +79,7 @@ awk 'BEGIN {
 }' > map
 stages=$(awk 'BEGIN { for (area = 1; area <= 10000; area++) printf "--stage %d ", area }')
 expect_quote "many stages" many_patterns 5141705.00 "$stages --stage rest"
+
+# The same with VAT at 23%: 10,000 x 430.50 + 1,641,705 x 1.23
+sed 's/"kiln":/"vat_percent": 23, &/' many_patterns > with_vat
+expect_quote "many stages with VAT" with_vat 6324297.15 "$stages --stage rest"
