@@ -354,3 +354,14 @@ proof fn have_the_same_lines(staged: [StagedArea], ordinary: [AreaQuote]) {
     have_the_same_lines(staged[..staged.size - 1], ordinary[..staged.size - 1])
   }
 }
+
+proof fn totals_are_with_vat(stages: [Stage]) {
+  require every stage in stages {
+    stage.total.units == stage.vat.charged_on.units + stage.vat.amount.units
+  }
+
+  claim stages.sum(stage => stage.total.units)
+    == stages.sum(stage => stage.vat.charged_on.units) + stages.sum(stage => stage.vat.amount.units)
+
+  if stages.size > 0 { totals_are_with_vat(stages[..stages.size - 1]) }
+}

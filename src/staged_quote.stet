@@ -168,6 +168,7 @@ pub fn price(panel: Panel, rates: Rates, choices: [Choice]) -> StagedQuote {
   stage_of = schedule.assign(choices, ordinary.areas.map(area => area.method))
   orders = replicas.orders(panel, rates)
   stages = price_each(proof_only(panel), rates, ordinary, orders, stage_of, choices.size)
+  proof totals_are_with_vat(stages)
   total = money.total(stages.map(stage => stage.total))
   tax = Vat {
     percent: rates.vat_percent,

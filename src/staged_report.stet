@@ -36,8 +36,18 @@ pub proof fn staged_charges_add_up(panel: Panel, rates: Rates, choices: [Choice]
   }
 
   if staged_quote.price(panel, rates, choices) returns priced {
-    prove every stage in priced.stages { charges_in(stage) == stage.vat.charged_on.units }
+    prove every stage in priced.stages { stage.adds_up(rates) }
+    prove every stage in priced.stages { charges_in(stage) == stage.vat.charged_on.units } by {
+      stage_charges_add_up(stage, rates)
+    }
   }
+}
+
+proof fn stage_charges_add_up(stage: Stage, rates: Rates) {
+  require stage.adds_up(rates)
+  claim charges_in(stage) == stage.vat.charged_on.units
+
+  sum_same(stage.areas, area => parts_of(area.quote), area => area.quote.total.units)
 }
 
 pub fn staged_text(panel: Panel, quote: StagedQuote) -> Text {

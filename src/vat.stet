@@ -7,7 +7,11 @@ pub type Percent = Int where 0 <= it <= 100, "has to be a whole number from 0 to
 pub data Vat { percent: Percent, charged_on: Price, amount: Price }
 
 // That percent of an amount in cents, to the nearest cent. Half a cent goes up.
-pub spec fn due(cents: Int, percent: Percent) -> Int { (cents * percent + 50) / 100 }
+pub spec fn due(cents: Int, percent: Percent) -> Int {
+  opaque
+
+  (cents * percent + 50) / 100
+}
 
 // Whether this is the VAT on just this many cents, and the total is the two together.
 pub spec fn Vat.is_added_to(self, cents: Int, percent: Percent, total: Price) -> Bool {
