@@ -44,6 +44,43 @@ spec fn area_totals_add_up(rows: [Row]) -> Bool {
   }
 }
 
+spec fn total_in(row: Row) -> Price? {
+  if row is :total(amount) | :stage_total(_, amount) { amount } else { none }
+}
+
+// Whether the row at this place is a total, and the two above it add up to it, at this rate of VAT.
+spec fn is_total_with_vat(rows: [Row], at: Int, percent: Percent) -> Bool {
+  2 <= at < rows.size
+    and rows[at - 2] is :before_vat(before)
+    and rows[at - 1] is :vat(shown, amount)
+    and total_in(rows[at]) is some(total)
+    and shown == percent
+    and before.units + amount.units == total.units
+}
+
+// Unless its rate is 0, VAT is shown above every total. It's shown nowhere else.
+spec fn shows_vat(rows: [Row], percent: Percent) -> Bool {
+  every at, row in rows {
+    match row {
+      :before_vat(_) => percent > 0 and is_total_with_vat(rows, at + 2, percent)
+      :vat(_, _) => percent > 0 and is_total_with_vat(rows, at + 1, percent)
+      :total(_) | :stage_total(_, _) => percent == 0 or is_total_with_vat(rows, at, percent)
+      else => true
+    }
+  }
+}
+
+// Whether the row at this place gives this VAT, unless its rate is 0.
+spec fn has_vat_at(rows: [Row], at: Int, tax: Vat) -> Bool {
+  tax.percent == 0 or rows.get(at) == :vat(tax.percent, tax.amount)
+}
+
+spec fn have_no_vat_or_total(rows: [Row]) -> Bool {
+  every row in rows {
+    row is not :before_vat(_) | :vat(_, _) | :stage_total(_, _) | :total(_)
+  }
+}
+
 spec fn are_charges(rows: [Row]) -> Bool {
   every row in rows { row is :charge(_, _, _) }
 }
@@ -70,6 +107,10 @@ pub proof fn listed_charges_add_up(panel: Panel, rates: Rates) {
     rows.last() is some(:total(total))
       and total == priced.total
       and charged(rows) + priced.vat.amount.units == total.units
+  }
+
+  claim if quote.price(panel, rates) returns priced and rows_for(priced) returns rows {
+    shows_vat(rows, rates.vat_percent) and has_vat_at(rows, rows.size - 2, priced.vat)
   }
 
   claim if quote.price(panel, rates) returns priced and rows_for(priced) returns rows {
@@ -139,6 +180,8 @@ fn Row.description(self) -> Str {
 
 fn rows_for(quote: Quote) -> List<Row> {
   claim result.last() == :total(quote.total)
+  claim has_vat_at(result, result.size - 2, quote.vat)
+  claim if quote.vat.makes(quote.total) { shows_vat(result, quote.vat.percent) }
   claim charged(result)
     == quote.areas.sum(area => parts_of(area))
       + quote.color_trials.sum(trial => trial.price.units)
@@ -153,12 +196,14 @@ fn rows_for(quote: Quote) -> List<Row> {
     invariant charged(rows) == quote.areas[..index].sum(done => parts_of(done))
     invariant totaled(rows) == quote.areas[..index].sum(done => done.total.units)
     invariant if is_exact { area_totals_add_up(rows) and charged(rows) == totaled(rows) }
+    invariant have_no_vat_or_total(rows)
 
     rows.append(area_rows(index + 1, area))
   }
 
   rows.append(section("Color trials", trial_rows(quote.color_trials)))
   rows.append(section("Site minimums", minimum_rows(quote.treatment_minimums, quote.job_minimum)))
+  prove have_no_vat_or_total(rows)
   rows.append(vat_rows(quote.vat))
   rows.push(:total(quote.total))
   rows
@@ -167,6 +212,7 @@ fn rows_for(quote: Quote) -> List<Row> {
 fn area_rows(number: Int, area: AreaQuote, made_earlier: [MadeEarlier] = []) -> List<Row> {
   claim charged(result) == parts_of(area)
   claim result.has(:area_total(area.total))
+  claim have_no_vat_or_total(result)
   claim totaled(result) == area.total.units
   claim if parts_of(area) == area.total.units { area_totals_add_up(result) }
 

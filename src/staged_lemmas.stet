@@ -356,10 +356,7 @@ proof fn have_the_same_lines(staged: [StagedArea], ordinary: [AreaQuote]) {
 }
 
 proof fn totals_are_with_vat(stages: [Stage]) {
-  require every stage in stages {
-    stage.total.units == stage.vat.charged_on.units + stage.vat.amount.units
-  }
-
+  require every stage in stages { stage.vat.makes(stage.total) }
   claim stages.sum(stage => stage.total.units)
     == stages.sum(stage => stage.vat.charged_on.units) + stages.sum(stage => stage.vat.amount.units)
 

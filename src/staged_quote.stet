@@ -155,7 +155,7 @@ pub fn price(panel: Panel, rates: Rates, choices: [Choice]) -> StagedQuote {
     result.vat.percent == rates.vat_percent
       and result.vat.charged_on.units == result.stages.sum(stage => stage.vat.charged_on.units)
       and result.vat.amount.units == result.stages.sum(stage => stage.vat.amount.units)
-      and result.total.units == result.vat.charged_on.units + result.vat.amount.units
+      and result.vat.makes(result.total)
   }
 
   // One stage with every area costs what the ordinary quote does.

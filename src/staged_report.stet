@@ -43,6 +43,20 @@ pub proof fn staged_charges_add_up(panel: Panel, rates: Rates, choices: [Choice]
   }
 }
 
+// The VAT that's shown above each stage's total, and above the whole job's, is its own.
+pub proof fn staged_vat_is_shown(panel: Panel, rates: Rates, choices: [Choice]) {
+  claim if staged_quote.price(panel, rates, choices) returns priced
+      and staged_rows(priced) returns rows {
+    shows_vat(rows, rates.vat_percent) and has_vat_at(rows, rows.size - 3, priced.vat)
+  }
+
+  claim if staged_quote.price(panel, rates, choices) returns priced {
+    every index, stage in priced.stages {
+      if stage_rows(index + 1, stage) returns rows { has_vat_at(rows, rows.size - 3, stage.vat) }
+    }
+  }
+}
+
 proof fn stage_charges_add_up(stage: Stage, rates: Rates) {
   require stage.adds_up(rates)
   claim charges_in(stage) == stage.vat.charged_on.units
@@ -58,9 +72,20 @@ pub fn staged_text(panel: Panel, quote: StagedQuote) -> Text {
 fn staged_rows(quote: StagedQuote) -> List<Row> {
   claim charged(result) == quote.stages.sum(stage => charges_in(stage))
   claim result.has(:total(quote.total))
+  claim has_vat_at(result, result.size - 3, quote.vat)
+
+  spec is_exact = quote.vat.makes(quote.total) and every stage in quote.stages {
+    stage.vat.makes(stage.total) and stage.vat.percent == quote.vat.percent
+  }
+
+  claim if is_exact { shows_vat(result, quote.vat.percent) }
 
   var rows = List<Row>()
-  for index, stage in quote.stages { rows.append(stage_rows(index + 1, stage)) }
+  for index, stage in quote.stages {
+    invariant if is_exact { shows_vat(rows, quote.vat.percent) }
+
+    rows.append(stage_rows(index + 1, stage))
+  }
 
   rows.append(vat_rows(quote.vat))
   rows.push(:total(quote.total))
@@ -71,10 +96,13 @@ fn staged_rows(quote: StagedQuote) -> List<Row> {
 fn stage_rows(number: Int, stage: Stage) -> List<Row> {
   claim charged(result) == charges_in(stage)
   claim result.has(:stage_total(number, stage.total))
+  claim has_vat_at(result, result.size - 3, stage.vat)
+  claim if stage.vat.makes(stage.total) { shows_vat(result, stage.vat.percent) }
 
   var rows: List<Row> = [:heading("Stage {number}"), :blank]
   for at, area in stage.areas {
     invariant charged(rows) == stage.areas[..at].sum(done => parts_of(done.quote))
+    invariant have_no_vat_or_total(rows)
 
     rows.append(area_rows(area.number, area.quote, area.made_earlier))
   }
@@ -83,12 +111,14 @@ fn stage_rows(number: Int, stage: Stage) -> List<Row> {
     invariant charged(rows)
       == stage.areas.sum(area => parts_of(area.quote))
         + stage.made_ahead[..at].sum(done => done.cents())
+    invariant have_no_vat_or_total(rows)
 
     rows.append(section("Made ahead for area {ahead.area}", replica_rows(ahead.replicas)))
   }
 
   rows.append(section("Color trials", trial_rows(stage.color_trials)))
   rows.append(section("Site minimums", minimum_rows(stage.treatment_minimums, stage.job_minimum)))
+  prove have_no_vat_or_total(rows)
   rows.append(vat_rows(stage.vat))
   rows.push(:stage_total(number, stage.total))
   rows.push(:blank)

@@ -13,12 +13,17 @@ pub spec fn due(cents: Int, percent: Percent) -> Int {
   (cents * percent + 50) / 100
 }
 
+// Whether the amount before VAT and the VAT add up to this total.
+pub spec fn Vat.makes(self, total: Price) -> Bool {
+  total.units == @charged_on.units + @amount.units
+}
+
 // Whether this is the VAT on just this many cents, and the total is the two together.
 pub spec fn Vat.is_added_to(self, cents: Int, percent: Percent, total: Price) -> Bool {
   @percent == percent
     and @charged_on.units == cents
     and @amount.units == due(cents, percent)
-    and total.units == cents + @amount.units
+    and @makes(total)
 }
 
 pub fn on(charged: Price, percent: Percent) -> Vat {
