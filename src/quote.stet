@@ -175,3 +175,12 @@ pub fn price(panel: Panel, rates: Rates) -> Quote {
     total: vat.total(tax),
   }
 }
+
+// The quote is the same as it would be without VAT, apart from the VAT and the total.
+pub proof fn vat_changes_no_charge(panel: Panel, rates: Rates) {
+  claim if price(panel, rates) returns priced
+      and price(panel, Rates { ..rates, vat_percent: 0 }) returns without {
+    Quote { ..priced, vat: without.vat, total: without.total } == without
+      and priced.vat.charged_on == without.total
+  }
+}

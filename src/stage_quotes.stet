@@ -178,6 +178,34 @@ pub fn price(
   }
 }
 
+// Whether this is the other stage, with VAT added and nothing else changed.
+internal spec fn Stage.only_adds_vat_to(self, plain: Stage) -> Bool {
+  Stage { ..self, vat: plain.vat, total: plain.total } == plain and @vat.charged_on == plain.total
+}
+
+pub proof fn vat_changes_no_charge(
+  stage: Int,
+  division: Division,
+  ordinary: [AreaQuote],
+  rates: Rates,
+  fired_before: Size,
+) {
+  require 1 <= stage <= division.stages.size
+  require is_sound(division.stages[stage - 1], division.area_of, ordinary.size),
+    are_numbered_by(ordinary, division.area_of)
+  require every area in ordinary { area.adds_up(rates) }
+  claim if price(stage, division, ordinary, rates, fired_before) returns priced
+      and price(
+        stage,
+        division,
+        ordinary,
+        Rates { ..rates, vat_percent: 0 },
+        fired_before,
+      ) returns plain {
+    priced.only_adds_vat_to(plain)
+  }
+}
+
 fn cost_of(made_ahead: [MadeAhead]) -> Price {
   claim if succeeds { result.units == made_ahead.sum(ahead => ahead.cents()) }
 

@@ -362,3 +362,72 @@ proof fn totals_are_with_vat(stages: [Stage]) {
 
   if stages.size > 0 { totals_are_with_vat(stages[..stages.size - 1]) }
 }
+
+proof fn rounding_stays_small(stages: [Stage], percent: vat.Percent) {
+  require every stage in stages {
+    stage.vat.amount.units == vat.due(stage.vat.charged_on.units, percent)
+  }
+
+  spec excess = stages.sum(stage => stage.vat.amount.units) * 100
+    - stages.sum(stage => stage.vat.charged_on.units) * percent
+  claim excess.abs() <= 50 * stages.size
+
+  if stages.size > 0 { rounding_stays_small(stages[..stages.size - 1], percent) }
+}
+
+// What `visit_each` requires.
+spec fn can_be_visited(divided: Division, ordinary: [AreaQuote], rates: Rates) -> Bool {
+  (every work in divided.stages { is_sound(work, divided.area_of, ordinary.size) })
+    and divided.stages.sum(work => work.orders.size) <= Size.max_items()
+    and are_numbered_by(ordinary, divided.area_of)
+    and every area in ordinary { area.adds_up(rates) }
+}
+
+// Whether each stage is the price of its own work, after the loads of the stages before it.
+spec fn are_priced_in_turn(
+  stages: [Stage],
+  divided: Division,
+  ordinary: [AreaQuote],
+  rates: Rates,
+) -> Bool {
+  can_be_visited(divided, ordinary, rates)
+    and stages.size <= divided.stages.size
+    and every index, stage in stages {
+      Size.of(stages[..index].sum(done => done.kiln_loads.size)) is some(fired)
+        and stage_quotes.price(index + 1, divided, ordinary, rates, fired) returns _
+        and stage_quotes.price(index + 1, divided, ordinary, rates, fired) == stage
+    }
+}
+
+proof fn vat_changes_no_visit(
+  priced: [Stage],
+  without: [Stage],
+  divided: Division,
+  ordinary: [AreaQuote],
+  rates: Rates,
+) {
+  require priced.size == without.size, are_priced_in_turn(priced, divided, ordinary, rates)
+  require are_priced_in_turn(without, divided, ordinary, Rates { ..rates, vat_percent: 0 })
+  claim every index, plain in without { priced[index].only_adds_vat_to(plain) }
+  claim priced.sum(done => done.kiln_loads.size) == without.sum(done => done.kiln_loads.size)
+
+  if priced.size > 0 {
+    spec last = priced.size - 1
+    vat_changes_no_visit(priced[..last], without[..last], divided, ordinary, rates)
+    spec fired = priced[..last].sum(done => done.kiln_loads.size)
+    spec untaxed = Rates { ..rates, vat_percent: 0 }
+    prove 0 <= fired and Size.of(fired) is not none
+    prove stage_quotes.price(last + 1, divided, ordinary, rates, fired) returns _
+    prove stage_quotes.price(last + 1, divided, ordinary, untaxed, fired) returns _
+    stage_quotes.vat_changes_no_charge(last + 1, divided, ordinary, rates, fired)
+    if stage_quotes.price(last + 1, divided, ordinary, rates, fired) returns own
+        and stage_quotes.price(last + 1, divided, ordinary, untaxed, fired) returns plain {
+      prove own.only_adds_vat_to(plain)
+      prove own == priced[last]
+      prove plain == without[last]
+      prove priced[last].only_adds_vat_to(without[last])
+    }
+
+    prove priced[last].only_adds_vat_to(without[last])
+  }
+}

@@ -158,6 +158,12 @@ pub fn price(panel: Panel, rates: Rates, choices: [Choice]) -> StagedQuote {
       and result.vat.makes(result.total)
   }
 
+  // However the work is divided, rounding moves that by no more than half a cent for each stage.
+  claim if succeeds {
+    excess = result.vat.amount.units * 100 - result.vat.charged_on.units * rates.vat_percent
+    excess.abs() <= 50 * result.stages.size
+  }
+
   // One stage with every area costs what the ordinary quote does.
   claim if succeeds and result.areas_not_quoted.is_empty() {
     result.in_one_stage == result.ordinary.total
@@ -169,6 +175,7 @@ pub fn price(panel: Panel, rates: Rates, choices: [Choice]) -> StagedQuote {
   orders = replicas.orders(panel, rates)
   stages = price_each(proof_only(panel), rates, ordinary, orders, stage_of, choices.size)
   proof totals_are_with_vat(stages)
+  proof rounding_stays_small(stages, rates.vat_percent)
   total = money.total(stages.map(stage => stage.total))
   tax = Vat {
     percent: rates.vat_percent,
@@ -188,6 +195,30 @@ pub fn price(panel: Panel, rates: Rates, choices: [Choice]) -> StagedQuote {
   }
 
   StagedQuote { ordinary, stages, vat: tax, total, in_one_stage, areas_not_quoted }
+}
+
+// Each stage is the same as it would be without VAT, apart from its VAT and its total.
+pub proof fn vat_changes_no_stage(panel: Panel, rates: Rates, choices: [Choice]) {
+  claim if price(panel, rates, choices) returns priced
+      and price(panel, Rates { ..rates, vat_percent: 0 }, choices) returns without {
+    priced.stages.size == without.stages.size
+      and every index, plain in without.stages { priced.stages[index].only_adds_vat_to(plain) }
+  }
+
+  spec untaxed = Rates { ..rates, vat_percent: 0 }
+  if price(panel, rates, choices) returns priced
+      and price(panel, untaxed, choices) returns without {
+    quote.vat_changes_no_charge(panel, rates)
+    spec stage_of = schedule.assign(choices, priced.ordinary.areas.map(area => area.method))
+    spec orders = replicas.orders(panel, rates)
+    prove priced.ordinary.areas == without.ordinary.areas
+    prove orders == replicas.orders(panel, untaxed)
+    spec divided = division.divide(priced.ordinary, orders, stage_of, choices.size)
+    prove identical(divided, division.divide(without.ordinary, orders, stage_of, choices.size))
+    prove are_priced_in_turn(priced.stages, divided, priced.ordinary.areas, rates)
+    prove are_priced_in_turn(without.stages, divided, priced.ordinary.areas, untaxed)
+    vat_changes_no_visit(priced.stages, without.stages, divided, priced.ordinary.areas, rates)
+  }
 }
 
 pub fn price_by_numbers(panel: Panel, rates: Rates, stages: [List<Int>]) -> StagedQuote {
@@ -250,6 +281,16 @@ fn price_each(
     }
   }
 
+  claim if succeeds {
+    division.divide(ordinary, orders, stage_of, stage_count) returns _
+      and are_priced_in_turn(
+        result,
+        division.divide(ordinary, orders, stage_of, stage_count),
+        ordinary.areas,
+        rates,
+      )
+  }
+
   spec is_all_at_once = stage_count == 1
     and every area in 1..=ordinary.areas.size { stage_of.has(area) }
   claim if succeeds and is_all_at_once { result[0].total == ordinary.total }
@@ -305,11 +346,14 @@ fn visit_each(divided: Division, ordinary: [AreaQuote], rates: Rates) -> List<St
     }
   }
 
+  claim if succeeds { are_priced_in_turn(result, divided, ordinary, rates) }
+
   var stages = List<Stage>(), fired: Size = 0
   for index in 0..divided.stages.size {
     invariant stages.size == index and fired == stages.sum(done => done.kiln_loads.size)
     invariant fired <= divided.stages[..index].sum(work => work.orders.size)
     invariant pay_for_their_loads(stages, rates)
+    invariant are_priced_in_turn(stages, divided, ordinary, rates)
 
     stage = stage_quotes.price(index + 1, divided, ordinary, rates, fired)
     fired += stage.kiln_loads.size
