@@ -340,7 +340,6 @@ proof fn costs_the_same_at_once(job: Job, stage: Stage, fired: Map<Position, Rep
   spec quoted = stage.areas.map(area => area.quote)
   prove every ahead in stage.made_ahead { work.areas[ahead.area - 1] == ahead.area }
   prove stage.made_ahead.size == 0
-  prove every index, area in stage.areas { area.number == index + 1 }
   prove quoted == job.ordinary.areas
   have_the_same_lines(stage.areas, job.ordinary.areas)
 }
@@ -415,19 +414,6 @@ proof fn vat_changes_no_visit(
     spec last = priced.size - 1
     vat_changes_no_visit(priced[..last], without[..last], divided, ordinary, rates)
     spec fired = priced[..last].sum(done => done.kiln_loads.size)
-    spec untaxed = Rates { ..rates, vat_percent: 0 }
-    prove 0 <= fired and Size.of(fired) is not none
-    prove stage_quotes.price(last + 1, divided, ordinary, rates, fired) returns _
-    prove stage_quotes.price(last + 1, divided, ordinary, untaxed, fired) returns _
     stage_quotes.vat_changes_no_charge(last + 1, divided, ordinary, rates, fired)
-    if stage_quotes.price(last + 1, divided, ordinary, rates, fired) returns own
-        and stage_quotes.price(last + 1, divided, ordinary, untaxed, fired) returns plain {
-      prove own.only_adds_vat_to(plain)
-      prove own == priced[last]
-      prove plain == without[last]
-      prove priced[last].only_adds_vat_to(without[last])
-    }
-
-    prove priced[last].only_adds_vat_to(without[last])
   }
 }

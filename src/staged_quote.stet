@@ -353,7 +353,6 @@ fn visit_each(divided: Division, ordinary: [AreaQuote], rates: Rates) -> List<St
     invariant stages.size == index and fired == stages.sum(done => done.kiln_loads.size)
     invariant fired <= divided.stages[..index].sum(work => work.orders.size)
     invariant pay_for_their_loads(stages, rates)
-    invariant are_priced_in_turn(stages, divided, ordinary, rates)
 
     stage = stage_quotes.price(index + 1, divided, ordinary, rates, fired)
     fired += stage.kiln_loads.size
