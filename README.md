@@ -31,7 +31,7 @@ setup. Firm tiles, which have no `L`, never join it. They and the other gaps are
 those that share an edge are one area. In a quote, `r3c5` is row 3 and column 5 from the top left.
 
 ## The rates
-Start from [example/rates.json](example/rates.json). Prices are in euros, to the cent.
+Start from [example/rates.json](example/rates.json). Prices are in euros, to the cent, before VAT.
 
 | Field | What it holds |
 |-|-|
@@ -41,6 +41,7 @@ Start from [example/rates.json](example/rates.json). Prices are in euros, to the
 | `patterns` | For each pattern, whose name is one word with no `#`, the price of one `replica` before firing, and of its `color_trial` |
 | `kiln` | Its `capacity` in tiles, and the price `per_load` |
 | `site_minimum` | Optionally, the least that a job costs |
+| `vat_percent` | Optionally, the rate of VAT, a whole number from 0 to 100 |
 
 ## The kiln
 No two firings give quite the same color, so a pattern is kept together even if that takes another
@@ -83,6 +84,19 @@ area that doesn't exist or is given twice, a stage with no area and a second `re
 
 After the total comes the price of the same areas in one stage, which shows what waiting costs.
 
+## VAT
+VAT comes last, on everything, including what a minimum adds. It goes to the nearest cent, and half a
+cent goes up. With `"vat_percent": 23`, the example's charges end like this. At 0, or without the field,
+there are no lines for VAT.
+
+    Before VAT                                842.50
+    VAT at 23%                                193.78
+    Total in euros                           1036.28
+
+Each stage is invoiced separately, so it has its own VAT, with the same two lines above its total. The
+whole job's VAT is the sum of the stages', which may differ from the percent of the whole amount by up
+to half a cent for each stage. The price of the same areas in one stage includes VAT too.
+
 ## The library
 In another Stet project, run `stet add DIR studio/tilequote`, where DIR is this folder and `studio` is
 any scope that you like. It needs no grants. [tilequote.stet](tilequote.stet) has all that you can
@@ -105,6 +119,9 @@ each treatment, and `report_text` writes one out as the command does.
 1 is the first of `price`'s `areas`. It may also fail with `BadStage`, which says which stage is wrong
 and why. `staged_report_text` writes out its `StagedQuote`.
 
+A `Quote`, a `StagedQuote` and each `Stage` have a `total` that includes VAT, and a `vat` with its
+`percent`, the amount that it's `charged_on` and its own `amount`.
+
 ## What's proved
 **Pricing.** These hold for every quote that `price` returns, for any panel and any rates.
 
@@ -121,13 +138,14 @@ and why. `staged_report_text` writes out its `StagedQuote`.
   loose tile or gap that shares an edge with one of its tiles.
 - Each pattern that has a replica has one color trial, and no other pattern has any.
 - An area's total is one setup, its treatments and its replicas with their firing, at the given rates.
-  The quote's total is the sum of its parts, and a minimum adds just what's short.
+  The amount before VAT is the sum of the quote's parts, and a minimum adds just what's short.
 - A `Quote` has its treatments, color trials and treatments' minimums in the order of the rates.
 
 **Refusals.** `price` refuses a job if a step, or a pattern on the panel, has no price. Any other
 job gets a quote, unless it's too large to add up. That can't happen if it would cost less than 92
-quadrillion euros with every tile charged for everything (src/ceiling.stet). A million tiles, with a
-thousand treatments and a thousand patterns at a million euros each, are well within that.
+quadrillion euros, with every tile charged for everything, the job's minimum and VAT (src/ceiling.stet).
+A million tiles, with a thousand treatments and a thousand patterns at a million euros each, are well
+within that.
 
 **From the map to the quote.** `parse_map` accepts just the maps that are described above, and
 reads each word as the tile in its own row and column. For a whole map, a tile's word decides its
@@ -147,17 +165,26 @@ A lifted area has an `L`, and every `L` or `M` that shares an edge with it. Thes
   there, in as few loads as they need. No other pattern has a trial.
 - No load is empty or overfull, and no two of a stage's loads would fit in the kiln together. A load's
   shares add up to its price, and are equal to within a cent. Its number runs on from those before it.
-- A stage's total is the sum of its parts, and each minimum adds just what that stage is short. The
-  stages add up to the total.
+- A stage's amount before VAT is the sum of its parts, and each minimum adds just what that stage is
+  short. The stages add up to the total.
 - One stage with every area costs what the ordinary quote does. If every area is quoted, that's also
   the amount that's given for the same areas in one stage.
 - Stages are refused if an area doesn't exist or is given twice, if one has no area, or if two have the
   rest. A job that `price` refuses is refused in stages too. Any other is quoted, or else refused as too
   large. That this only happens when it is too large is only tested.
 
-**The printed quote.** The charges that the report lists add up to its total, a stage's charges to that
-stage's total, and an area's to that area's. That's proved of the rows' amounts, and stops before
-they're turned into text.
+**VAT.** These hold for any panel, rates and stages.
+
+- The total of an ordinary quote, or of a stage, is its amount before VAT and the VAT on that, once, to
+  the nearest cent with half a cent going up.
+- That amount is the total that it would have without VAT, and all its other charges are the same too.
+- In stages, the whole job's VAT and its amount before VAT are the sums of the stages', and add up to the
+  total. That VAT is within half a cent for each stage of the exact percent.
+
+**The printed quote.** The charges that the report lists add up to its total with the VAT that it shows,
+and so do a stage's to that stage's total. An area's add up to that area's. Unless the rate is 0, the
+amount before VAT and the VAT are just above the total and each stage's, and add up to it. They're shown
+nowhere else. That's proved of the rows' amounts, and stops before they're turned into text.
 
 **The command.** The quote that it writes is the report for the two files that it was given, in
 the stages that it read. It exits with 3 if writing the quote or the help fails, and with 0 only if it
@@ -167,14 +194,15 @@ Reading a map and pricing it, at once or in stages, never panic, unless memory r
 don't say how long a call takes, or that it ends.
 
 ## What's only tested
-- Reading the rates from JSON, and that valid rates are accepted.
+- Reading the rates from JSON, including `vat_percent`, and that valid rates are accepted.
 - The report's text: its wording and order, the working beside each amount, its columns, the plan of
   the areas and the list of kiln loads. So is that writing it out never panics.
 - That the kiln is filled by the two steps above: which load a replica goes into, its place there, and
   that the first ones pay the odd cents.
 - Reading a `--stage` value, and which stage a refusal names.
 - In stages, the order of the areas and trials, the area that a replica is listed as made ahead for, the
-  lines for what was made earlier, and the price in one stage when some areas are left out.
+  lines for what was made earlier, and the price in one stage, with its VAT, when some areas are left
+  out.
 - The messages, the exit codes 1 and 2, and that the command prints a quote for every valid job.
 
 Apart from examples, whole quotes for generated panels and rates are compared with an independent
