@@ -147,15 +147,19 @@ quadrillion euros, with every tile charged for everything, the job's minimum and
 A million tiles, with a thousand treatments and a thousand patterns at a million euros each, are well
 within that.
 
-**From the map to the quote.** `parse_map` accepts just the maps that are described above, and
-reads each word as the tile in its own row and column. For a whole map, a tile's word decides its
-charges: an `X` or an `M` gets one replica of the pattern that it names, and nothing else gets any. It
-gets just the steps that its marks call for, and unless it's an `M`, is lifted just if it has an `L`.
-A lifted area has an `L`, and every `L` or `M` that shares an edge with it. These claims
-(src/map_to_quote.stet) are stated on the map's text, and not on what the code makes of it.
-`parse_rates` accepts no pattern whose name a map would cut short.
+**From the map to the quote.** These are proved from the map's own text (src/map_to_quote.stet).
 
-**Stages.** These hold for every quote in stages, for any panel, rates and stages.
+- `parse_map` accepts just the maps that are described above, and reads each word as the tile in its own
+  row and column.
+- An `X` or an `M` gets one replica of the pattern that it names, and nothing else gets any.
+- A tile gets just the steps that its marks call for.
+- A tile with an `L` is lifted, and a firm tile never is. A lifted area has an `L`, and every `L` or `M`
+  that shares an edge with it.
+- `parse_rates` accepts no pattern whose name a map would cut short.
+
+**Stages.** These hold for every quote in stages, for any panel, rates and stages. The proofs begin once
+the stages have been read. Reading them, from `--stage` or from the lists that `price_in_stages` is
+given, is only tested.
 
 - A stage has just the areas that were asked for. Each area is in one stage or is listed as not quoted,
   and has the tiles, setup and treatments that it has in the ordinary quote.
@@ -167,24 +171,29 @@ A lifted area has an `L`, and every `L` or `M` that shares an edge with it. Thes
   shares add up to its price, and are equal to within a cent. Its number runs on from those before it.
 - A stage's amount before VAT is the sum of its parts, and each minimum adds just what that stage is
   short. The stages add up to the total.
-- One stage with every area costs what the ordinary quote does. If every area is quoted, that's also
-  the amount that's given for the same areas in one stage.
+- One stage with every area costs what the ordinary quote does. If no area is left out, so do "the same
+  areas in one stage".
 - Stages are refused if an area doesn't exist or is given twice, if one has no area, or if two have the
-  rest. A job that `price` refuses is refused in stages too. Any other is quoted, or else refused as too
-  large. That this only happens when it is too large is only tested.
+  rest. A job that `price` refuses is refused in stages too. The only other refusal is for a job that's
+  too large to add up. That a job of ordinary size never gets that refusal is only tested.
 
 **VAT.** These hold for any panel, rates and stages.
 
 - The total of an ordinary quote, or of a stage, is its amount before VAT and the VAT on that, once, to
   the nearest cent with half a cent going up.
-- That amount is the total that it would have without VAT, and all its other charges are the same too.
+- VAT changes no other charge, so the amount before VAT is what the total would be without it.
 - In stages, the whole job's VAT and its amount before VAT are the sums of the stages', and add up to the
   total. That VAT is within half a cent for each stage of the exact percent.
 
-**The printed quote.** The charges that the report lists add up to its total with the VAT that it shows,
-and so do a stage's to that stage's total. An area's add up to that area's. Unless the rate is 0, the
-amount before VAT and the VAT are just above the total and each stage's, and add up to it. They're shown
-nowhere else. That's proved of the rows' amounts, and stops before they're turned into text.
+**The printed quote.** These are proved of the amounts on the report's lines. Turning them into text is
+only tested.
+
+- The listed charges and the whole job's VAT add up to the total, with or without stages.
+- Unless the rate is 0, the amount before VAT and the VAT are just above the total and each stage's, and
+  add up to it. They're shown nowhere else.
+- An area's charges add up to that area's total, and a stage's charges and VAT to that stage's total. In
+  stages, this is proved for each area and each stage written out alone. That the whole report shows
+  those same totals is only tested.
 
 **The command.** The quote that it writes is the report for the two files that it was given, in
 the stages that it read. It exits with 3 if writing the quote or the help fails, and with 0 only if it
@@ -195,11 +204,12 @@ don't say how long a call takes, or that it ends.
 
 ## What's only tested
 - Reading the rates from JSON, including `vat_percent`, and that valid rates are accepted.
-- The report's text: its wording and order, the working beside each amount, its columns, the plan of
-  the areas and the list of kiln loads. So is that writing it out never panics.
+- The report's text: its wording and order, which charge stands on which line, the working beside it,
+  the columns, the plan of the areas and the list of kiln loads. So is that writing it out never panics.
+- The amount that's printed for `The same areas in one stage`, and the printed list of areas not quoted.
 - That the kiln is filled by the two steps above: which load a replica goes into, its place there, and
   that the first ones pay the odd cents.
-- Reading a `--stage` value, and which stage a refusal names.
+- Which stage a refusal names.
 - In stages, the order of the areas and trials, the area that a replica is listed as made ahead for, the
   lines for what was made earlier, and the price in one stage, with its VAT, when some areas are left
   out.
