@@ -203,6 +203,30 @@ test "a mistake in the rates is named" with scenarios {
   })
 }
 
+test "a price of 1.200 is refused, and isn't taken for 1.20" with scenarios {
+  with_map("M:figura", () => {
+    write_file("rates", rates_json.replace("130", each("1.200", `"1.200"`, "1.200e3")))
+    expect run_command("map rates")
+      == refusal(1, "rates: patterns.figura.replica: must have at most 2 digits after the point")
+  })
+}
+
+test "a third digit is refused in any kind of price, even one that no tile needs" with scenarios {
+  (name, price, spoiled, field) = each(
+    ("site_minimum", "350", "1.200", "site_minimum"),
+    ("per_tile", "4.50", "4.500", "treatments.clean.per_tile"),
+    ("site_minimum", "80", "80.000", "treatments.desalinate.site_minimum"),
+    ("lifted", "60", "60.000", "setup.lifted"),
+    ("per_load", "70", "70.000", "kiln.per_load"),
+    ("color_trial", "90", "90.000", "patterns.figura.color_trial"),
+  )
+  with_map(example_map.utf8_lossy(), () => {
+    write_file("rates", rates_json.replace("\"{name}\": {price}", "\"{name}\": {spoiled}"))
+    expect run_command("map rates")
+      == refusal(1, "rates: {field}: must have at most 2 digits after the point")
+  })
+}
+
 test "a wrong rate of VAT is named, and no quote is printed" with scenarios {
   (value, reason) = each(
     ("-1", "has to be a whole number from 0 to 100"),
