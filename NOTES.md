@@ -26,6 +26,7 @@
     what the ordinary quote does.
 12. VAT is charged once, on everything that the client pays for, and changes no other charge.
 13. Wherever VAT is shown, the amount before VAT and the VAT add up to the total below them.
+14. No price that's written with a third digit after its point gets a quote.
 
 ## Other rules
 - A gap is a whole missing tile, so it always gets a replica. It gets just the `gap` steps, even in a
@@ -46,6 +47,8 @@
   name it. That holds even if no tile needs it.
 - A map with any other line break than LF or CR LF inside a line is refused, even in a comment. That's
   CR alone, a vertical tab, a form feed, or Unicode's next line, line separator or paragraph separator.
+- A price's digits are counted as they're written, before any exponent. So `1.255e3` is refused, and
+  `1.2e3` and `1200e-3` are read.
 - A step that isn't among the treatments is refused, even if no tile needs it. So is an unknown or
   repeated field in the rates, and a pattern on the map that the rates don't price.
 - A map that isn't UTF-8 counts as a file that can't be read, and so do such rates.

@@ -32,6 +32,8 @@ those that share an edge are one area. In a quote, `r3c5` is row 3 and column 5 
 
 ## The rates
 Start from [example/rates.json](example/rates.json). Prices are in euros, to the cent, before VAT.
+A price or a minimum with more than two digits after its point is refused, even if they're zeros, it's
+in quotes or no tile needs it. So write twelve hundred euros as `1200` or `1200.00`, and not as `1.200`.
 
 | Field | What it holds |
 |-|-|
@@ -203,7 +205,8 @@ Reading a map and pricing it, at once or in stages, never panic, unless memory r
 don't say how long a call takes, or that it ends.
 
 ## What's only tested
-- Reading the rates from JSON, including `vat_percent`, and that valid rates are accepted.
+- Reading the rates from JSON, including `vat_percent` and the limit of two digits after a price's
+  point, and that valid rates are accepted.
 - The report's text: its wording and order, which charge stands on which line, the working beside it,
   the columns, the plan of the areas and the list of kiln loads. So is that writing it out never panics.
 - The amount that's printed for `The same areas in one stage`, and the printed list of areas not quoted.

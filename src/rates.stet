@@ -56,10 +56,7 @@ pub fn parse(source: [u8]) -> Rates {
     every name, _ in result.patterns { words_in(name) == [name.bytes] }
   }
 
-  rates = json.decode_strict<Rates>(source) catch e {
-    fail Problem { field: e.path, reason: "{e.reason}" }
-  }
-
+  rates = decode(source) catch e { fail Problem { field: e.path, reason: "{e.reason}" } }
   for name, _ in rates.patterns {
     if name.has('#') or name.words().list() != [name] {
       fail Problem {
@@ -70,6 +67,32 @@ pub fn parse(source: [u8]) -> Rates {
   }
 
   rates
+}
+
+fn decode(source: [u8]) -> Rates {
+  rates = json.decode_strict<Rates>(source)
+  refuse_third_digits(json.parse(source).root())
+  rates
+}
+
+// JSON reads 1.200 as 1.20, but in Portugal it may mean 1200, so this looks at how each number is
+// written. In rates that have been decoded, every field that isn't an object or a list of steps is
+// a number, even if it's in quotes.
+fn refuse_third_digits(node: json.Node) {
+  match node.value() {
+    :object(fields) => for field in fields { refuse_third_digits(field.value) }
+    :number(written) | :text(written) => if digits_after_point(written) > 2 {
+      fail node.error("must have at most 2 digits after the point")
+    }
+    else => {}
+  }
+}
+
+const decimal_digits = ascii_set("0123456789")
+
+fn digits_after_point(number: Str) -> Size {
+  (_, some(fraction)) = number.cut('.') else return 0
+  fraction.bytes.skip(0, decimal_digits)
 }
 
 // The steps of each of a tile's defects in turn, so with repeats. Only claims use this.
