@@ -171,6 +171,18 @@ test "a mistake in the map names its file and line" with scenarios {
   })
 }
 
+test "a # in a tile's word, or at its end, is refused and loses no tiles" with scenarios {
+  (map, word) = each(
+    ("M:barra#2 L L", "M:barra#2"),
+    ("M:barra M:barra#2\nL L", "M:barra#2"),
+    ("L L# by the door", "L#"),
+  )
+  with_map(map, () => {
+    expect run_command("map rates")
+      == refusal(1, "map: line 1: \"{word}\": a comment needs a space before it")
+  })
+}
+
 test "a map that has no rows, or rows that don't match, is refused" with scenarios {
   (map, message) = each(
     ("# Nave", "the map has no tiles"),

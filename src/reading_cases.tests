@@ -24,3 +24,14 @@ test "the job's minimum is what she wrote" {
   expect outline(printed(example_map, rates_json.replace("350", minimum))).last()
     == "Total in euros {total}"
 }
+
+test "a comment begins a line or follows a space, and a further # in it means nothing" {
+  text = printed("{each("", "\u{feff}")}#North wall\nM:barra L L #by the door, see#2")
+  expect text.contains("Area 1: 3 tiles lifted\n") and not text.contains("Area 2")
+  expect outline(text).last() == "Total in euros 354.00"
+}
+
+test "a comment may look like the end of a pattern's name" {
+  expect printed("M:barra #2 L L") == printed("M:barra")
+  expect outline(printed("M:barra #2 L L")).last() == "Total in euros 350.00"
+}
