@@ -61,6 +61,29 @@ test "whatever ends a row, the map is read as it looks or else refused" (seed: u
   expect panel == parse(map)
 }
 
+test "a # anywhere in a map drops only what follows a space, or else is refused" (
+  seed: u64,
+  pick: u16,
+) {
+  map = random_job(seed).map.replace(" ", each(" ", "\t"))
+  places = List.filled_by(map.size, at => at).filter(at => map.is_boundary(at))
+  at = places[pick % places.size]
+  (before, after) = (map[..at], map[at..])
+  read = outcome("{before}#{after}")
+  if at == 0 or map[at - 1].is_space() {
+    expect read == outcome("{before}\n{after.cut('\n').1 else ""}")
+  } else {
+    start = before.split_in(ascii_set(" \t\n")).list().last() else ""
+    word = "{start}#{after[..after.bytes.find_in_or_end(ascii_set(" \t\n"))]}"
+    expect read == "line {before.count("\n") + 1}: \"{word}\": a comment needs a space before it"
+  }
+}
+
+// The rows that a map is read as, or why it's refused.
+fn outcome(map: Str) -> Text {
+  "{parse(map).rows}" catch e { "{e}" }
+}
+
 test "letters in a pattern's name aren't marks" {
   expect parse("M:XL X:LM").rows == [[:gap("XL"), :beyond_repair("LM", false)]]
 }

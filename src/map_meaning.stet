@@ -7,7 +7,11 @@ pub spec fn rows_in(lines: [Str]) -> [[[u8]]] {
   lines.map(line => words_in(line)).filter(words => words.size > 0)
 }
 
-pub spec fn words_in(line: [u8]) -> [[u8]] { line.cut('#').0.word_list() }
+// A line is split at its spaces first, so a comment can't begin partway through a word.
+pub spec fn words_in(line: [u8]) -> [[u8]] {
+  words = line.word_list()
+  words[..words.find_where(word => word.first() == '#') else words.size]
+}
 
 // Whether nothing that Unicode counts as a line break is inside a line: a vertical tab, a form
 // feed, a carriage return, a next line, or a line or paragraph separator.
@@ -32,6 +36,7 @@ pub spec fn has_mark(word: [u8], mark: u8) -> Bool { word.cut(':').0.has(mark) }
 pub spec fn pattern_in(word: [u8]) -> [u8] { word.cut(':').1 else [] }
 
 pub spec fn is_tile(word: [u8]) -> Bool {
+  if word.has('#') { return false }
   (marks, pattern) = word.cut(':')
   if pattern is some(name) {
     name.size > 0

@@ -53,7 +53,7 @@ pub Problem is Shown {
 pub fn parse(source: [u8]) -> Rates {
   // A map reads each pattern's name whole, so it can't take part of one for another pattern.
   claim if succeeds {
-    every name, _ in result.patterns { words_in(name) == [name.bytes] }
+    every name, _ in result.patterns { words_in(name) == [name.bytes] and not name.has('#') }
   }
 
   rates = decode(source) catch e { fail Problem { field: e.path, reason: "{e.reason}" } }
