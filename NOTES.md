@@ -27,6 +27,7 @@
 12. VAT is charged once, on everything that the client pays for, and changes no other charge.
 13. Wherever VAT is shown, the amount before VAT and the VAT add up to the total below them.
 14. No price that's written with a third digit after its point gets a quote.
+15. Every tile that I write before a comment is read whole, or the map is refused.
 
 ## Other rules
 - A gap is a whole missing tile, so it always gets a replica. It gets just the `gap` steps, even in a

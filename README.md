@@ -11,9 +11,10 @@ or the rates, 2 for a wrong argument or a file that it can't read, and 3 if it c
 its output.
 
 ## The damage map
-Write a line for each row and a word for each tile. Every row has the same number of tiles, and `#`
-begins a comment, even in the middle of a word. Lines end with LF or CR LF, and one with no tiles is
-skipped.
+Write a line for each row and a word for each tile. Every row has the same number of tiles. A `#`
+begins a comment at the start of a line, or after a space or a tab. One that's inside a tile's word or
+touches its end, as in `M:barra#2` or `L#`, is refused. Lines end with LF or CR LF, and one with no tiles
+is skipped.
 
     M:barra  .  L   LC
     CG       G  LG  LX:camelia
@@ -152,12 +153,12 @@ within that.
 **From the map to the quote.** These are proved from the map's own text (src/map_to_quote.stet).
 
 - `parse_map` accepts just the maps that are described above, and reads each word as the tile in its own
-  row and column.
+  row and column. So every tile before a comment is read whole, or the map is refused.
 - An `X` or an `M` gets one replica of the pattern that it names, and nothing else gets any.
 - A tile gets just the steps that its marks call for.
 - A tile with an `L` is lifted, and a firm tile never is. A lifted area has an `L`, and every `L` or `M`
   that shares an edge with it.
-- `parse_rates` accepts no pattern whose name a map would cut short.
+- `parse_rates` accepts no pattern whose name has a space or a `#`, and so couldn't be on a map.
 
 **Stages.** These hold for every quote in stages, for any panel, rates and stages. The proofs begin once
 the stages have been read. Reading them, from `--stage` or from the lists that `price_in_stages` is

@@ -18,6 +18,7 @@ pub table BadTile  | message: Str {
   damaged_gap      | "a missing tile can't have other marks"
   no_pattern       | "a replica needs a pattern, as in M:camelia"
   unwanted_pattern | "only a tile marked X or M has a pattern"
+  attached_comment | "a comment needs a space before it"
 }
 
 pub Problem is Shown {
@@ -82,8 +83,9 @@ fn parse_row(line: Int, text: Str) -> List<Condition> {
   claim succeeds == every word in words_in(text) { is_tile(word) }
   claim if succeeds { row_stands_for(words_in(text), result) }
 
-  (content, _) = text.cut('#')
-  content.words().map(word => {
+  words = text.words().list()
+  comment_start = words.find_where(word => word.starts_with("#")) else words.size
+  words[..comment_start].map(word => {
     parse_tile(word) catch reason { fail Problem.bad_tile(line, word, reason) }
   })
 }
@@ -97,6 +99,7 @@ fn parse_tile(word: Str) -> Condition {
   claim if succeeds and result is :gap(_) { word.cut(':').0 == "M" }
 
   if word == "." { return :sound }
+  if word.has('#') { fail BadTile.attached_comment }
 
   (marks, pattern) = word.cut(':')
   if marks.is_empty() or not marks.bytes.all(mark => "CGLXM".has(mark)) {

@@ -154,8 +154,8 @@ test "a pattern with no price names its tile" with scenarios {
 }
 
 test "a pattern isn't priced as another whose name begins its own" with scenarios {
-  name = each("barra#2", "barra G")
-  with_map("C M:{name}", () => {
+  (name, map) = each(("barra#2", "C M:barra #2"), ("barra G", "C M:barra G"))
+  with_map(map, () => {
     write_file("rates", rates_json.replace("figura", name))
     expect run_command("map rates") == refusal(
       1,
