@@ -1,7 +1,7 @@
 // These tests run the real main on a simulated machine.
 import server/scenarios { CommandResult, run_command, write_file }
 import ./jobs { random_job, random_stages }
-import ./samples { example_map, rates_json, rates_json_with_vat }
+import ./samples { camelia, dessalinizacao, example_map, rates_json, rates_json_with_vat }
 
 // Runs a test's commands on a machine that has this map and the sample rates.
 fn with_map(map: Str, scene: fn()) {
@@ -161,6 +161,32 @@ test "a pattern isn't priced as another whose name begins its own" with scenario
       1,
       "rates: patterns: \"{name}\" has to be one word with no #, to be written on a map",
     )
+  })
+}
+
+test "a name without its accent, or in another case, is another name" with scenarios {
+  name = each("camelia", "Camélia")
+  with_map("M:{name}", () => {
+    write_file("rates", rates_json.replace("camelia", each(camelia)))
+    expect run_command("map rates")
+      == refusal(1, "tile r1c1 needs the pattern \"{name}\", which isn't in the rates")
+  })
+}
+
+test "rates that price one name in two spellings are refused" with scenarios {
+  (field, first, second, spellings) = each(
+    ("treatments", `"desalinate":`, `"bond":`, dessalinizacao),
+    ("patterns", `"camelia":`, `"figura":`, camelia),
+  )
+  order = each(0, 1)
+  with_map("C", () => {
+    write_file(
+      "rates",
+      rates_json
+        .replace(first, "\"{spellings[order]}\":")
+        .replace(second, "\"{spellings[1 - order]}\":"),
+    )
+    expect run_command("map rates") == refusal(1, "rates: {field}.{spellings[0]}: appears twice")
   })
 }
 

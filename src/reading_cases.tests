@@ -4,7 +4,7 @@ import ./damage_map
 import ./quote
 import ./rates
 import ./report
-import ./samples { example_map, rates_json }
+import ./samples { camelia, dessalinizacao, example_map, rates_json }
 import ./staged_cases { with_single_spaces }
 
 fn printed(map: [u8], her_rates: [u8] = rates_json) -> Text {
@@ -34,4 +34,37 @@ test "a comment begins a line or follows a space, and a further # in it means no
 test "a comment may look like the end of a pattern's name" {
   expect printed("M:barra #2 L L") == printed("M:barra")
   expect outline(printed("M:barra #2 L L")).last() == "Total in euros 350.00"
+}
+
+test "two spellings of a pattern are one pattern, with one load and one trial" {
+  text = printed("M:{camelia[0]} M:{camelia[1]}", rates_json.replace("camelia", each(camelia)))
+  expect with_single_spaces(text).lines.has("replica of camélia 2 x 42.00 84.00")
+  expect outline(text) == [
+    "Area 1 201.00",
+    "Color trials / camélia 50.00",
+    "Site minimums / the whole job 350.00 - 251.00 99.00",
+    "Total in euros 350.00",
+  ]
+  expect with_single_spaces(text).loads()
+    == ["Kiln load 1: 70.00, included above", "camélia: r1c1 r1c2"]
+}
+
+test "a step finds its treatment in either spelling" {
+  her_rates = rates_json
+    .replace_first("desalinate", each(dessalinizacao))
+    .replace_first("desalinate", each(dessalinizacao))
+  expect outline(printed(example_map, her_rates)).last_items(2)
+    == ["Site minimums / dessalinização 80.00 - 18.00 62.00", "Total in euros 842.50"]
+}
+
+test "a name is put in order in its composed form" {
+  apart = printed("M:a\u{301}gua M:barra", rates_json.replace("camelia", "a\u{301}gua"))
+  expect apart == printed("M:\u{e1}gua M:barra", rates_json.replace("camelia", "\u{e1}gua"))
+
+  read = with_single_spaces(apart)
+  expect read.lines.filter(line => line.starts_with("replica"))
+    == ["replica of barra 1 x 28.00 28.00", "replica of água 1 x 42.00 42.00"]
+  expect read.outline().first() == "Area 1 187.00"
+  expect read.outline().last() == "Total in euros 350.00"
+  expect read.loads() == ["Kiln load 1: 70.00, included above", "barra: r1c2", "água: r1c1"]
 }

@@ -9,4 +9,8 @@ pub fn rates_json_with_vat(value: Str) -> List<u8> {
   rates_json.replace(`"kiln":`, "\"vat_percent\": {value}, \"kiln\":")
 }
 
+// A name with each accent in one character with its letter, and then with each stored after it.
+pub const camelia: [Str; 2] = ["cam\u{e9}lia", "came\u{301}lia"]
+pub const dessalinizacao: [Str; 2] = ["dessaliniza\u{e7}\u{e3}o", "dessalinizac\u{327}a\u{303}o"]
+
 pub fn sample_rates() -> Rates { rates.parse(rates_json) }
