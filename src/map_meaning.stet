@@ -1,5 +1,6 @@
 // What a damage map means, as README.md gives it. Only claims use these definitions, and they call
 // none of the code that reads a map, so that a slip there can't change them too.
+import unicode
 import ./panel { Condition, Defects, Position }
 
 // The words of each line that has any, apart from its comment.
@@ -33,7 +34,8 @@ pub spec fn word_at(rows: [[[u8]]], tile: Position) -> [u8] {
 // A word's marks come before its colon, and its pattern after.
 pub spec fn has_mark(word: [u8], mark: u8) -> Bool { word.cut(':').0.has(mark) }
 
-pub spec fn pattern_in(word: [u8]) -> [u8] { word.cut(':').1 else [] }
+// A pattern's name is its composed form, which is the same however its accents are stored.
+pub spec fn pattern_in(word: [u8]) -> [u8] { unicode.nfc_spec(word.cut(':').1 else []) }
 
 pub spec fn is_tile(word: [u8]) -> Bool {
   if word.has('#') { return false }

@@ -1,5 +1,6 @@
 // The restorer's treatments and rates, and the steps that each kind of damage requires.
 import json { Json }
+import unicode
 import ./map_meaning { words_in }
 import ./money { Price }
 import ./panel { Condition, Defects }
@@ -56,6 +57,9 @@ pub fn parse(source: [u8]) -> Rates {
     every name, _ in result.patterns { words_in(name) == [name.bytes] and not name.has('#') }
   }
 
+  // However its accents are stored, each name is read in its composed form, with its own prices.
+  claim if succeeds { decode(source) returns written and result.is_composed_from(written) }
+
   rates = decode(source) catch e { fail Problem { field: e.path, reason: "{e.reason}" } }
   for name, _ in rates.patterns {
     if name.has('#') or name.words().list() != [name] {
@@ -67,6 +71,22 @@ pub fn parse(source: [u8]) -> Rates {
   }
 
   rates
+}
+
+spec fn Rates.is_composed_from(self, written: Rates) -> Bool {
+  are_composed_from(@treatments.keys(), written.treatments.keys())
+    and @treatments.values() == written.treatments.values()
+    and are_composed_from(@patterns.keys(), written.patterns.keys())
+    and @patterns.values() == written.patterns.values()
+    and are_composed_from(@steps.crack, written.steps.crack)
+    and are_composed_from(@steps.lost_glaze, written.steps.lost_glaze)
+    and are_composed_from(@steps.loose, written.steps.loose)
+    and are_composed_from(@steps.beyond_repair, written.steps.beyond_repair)
+    and are_composed_from(@steps.gap, written.steps.gap)
+}
+
+spec fn are_composed_from(names: [Text], written: [Text]) -> Bool {
+  names.size == written.size and every at, name in names { name == unicode.nfc_spec(written[at]) }
 }
 
 fn decode(source: [u8]) -> Rates {
