@@ -28,6 +28,7 @@
 13. Wherever VAT is shown, the amount before VAT and the VAT add up to the total below them.
 14. No price that's written with a third digit after its point gets a quote.
 15. Every tile that I write before a comment is read whole, or the map is refused.
+16. How an accent is stored in my map or rates never changes the quote.
 
 ## Other rules
 - A gap is a whole missing tile, so it always gets a replica. It gets just the `gap` steps, even in a
@@ -43,7 +44,8 @@
 - A treatment's minimum applies only if some tile gets it. The job's minimum is applied last, so color
   trials and treatments' minimums count toward it.
 - A panel with no damage costs nothing, whatever the minimums.
-- Names have to match exactly, including case and accents.
+- A refusal gives a name, or a word from the map, in its composed form, even if the rates have it in
+  JSON's escapes.
 - A rates file is refused if a pattern's name is empty, or has a space or a `#`, since a map couldn't
   name it. That holds even if no tile needs it.
 - A map with any other line break than LF or CR LF inside a line is refused, even in a comment. That's

@@ -46,6 +46,15 @@ in quotes or no tile needs it. So write twelve hundred euros as `1200` or `1200.
 | `site_minimum` | Optionally, the least that a job costs |
 | `vat_percent` | Optionally, the rate of VAT, a whole number from 0 to 100 |
 
+## Names
+Spellings that Unicode counts as the same text (canonically equivalent) are one name, for patterns,
+treatments and steps, in the map and the rates. So it doesn't matter whether the `é` of `camélia` is
+stored as one character, or as an `e` and a separate accent. A name is printed, and put in order, in its
+composed form (NFC). Rates that price one name in two such spellings are refused.
+
+Case and accents still count, so `camelia` isn't `camélia`. Names that only look alike in other ways stay
+different, such as one with a Cyrillic `а` for a Latin `a`, or with the single character `ﬁ` for `fi`.
+
 ## The kiln
 No two firings give quite the same color, so a pattern is kept together even if that takes another
 load. Patterns may still share one.
@@ -103,7 +112,9 @@ to half a cent for each stage. The price of the same areas in one stage includes
 ## The library
 In another Stet project, run `stet add DIR studio/tilequote`, where DIR is this folder and `studio` is
 any scope that you like. It needs no grants. [tilequote.stet](tilequote.stet) has all that you can
-call. A `Panel` and `Rates` are plain records, which you can parse or build yourself.
+call. A `Panel` and `Rates` are plain records, which you can parse or build yourself. `parse_map`
+and `parse_rates` read them just as the command does, and compose their names. Names in a panel or rates
+that you build yourself are compared exactly, byte for byte.
 
 ```stet
 import studio/tilequote
@@ -154,11 +165,15 @@ within that.
 
 - `parse_map` accepts just the maps that are described above, and reads each word as the tile in its own
   row and column. So every tile before a comment is read whole, or the map is refused.
-- An `X` or an `M` gets one replica of the pattern that it names, and nothing else gets any.
+- An `X` or an `M` gets one replica of the pattern that it names, by that name's composed form, and
+  nothing else gets any.
 - A tile gets just the steps that its marks call for.
 - A tile with an `L` is lifted, and a firm tile never is. A lifted area has an `L`, and every `L` or `M`
   that shares an edge with it.
 - `parse_rates` accepts no pattern whose name has a space or a `#`, and so couldn't be on a map.
+- Once the JSON is decoded, `parse_rates` gives every treatment, pattern and step its composed name, and
+  keeps their prices and their order. It never merges two of them. That the whole quote, or the refusal,
+  is then the same in any spelling is only tested.
 
 **Stages.** These hold for every quote in stages, for any panel, rates and stages. The proofs begin once
 the stages have been read. Reading them, from `--stage` or from the lists that `price_in_stages` is

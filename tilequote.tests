@@ -22,6 +22,19 @@ test "a caller can build the panel and the rates, with names that a map can't ho
   expect price(wall, her_rates).total == 162  // 15 + 14 + 28 + 70 + 35
 }
 
+test "names that the library reads are composed, and ones that a caller builds are left alone" {
+  apart = "came\u{301}lia"
+  her_rates = parse_rates(example_rates.replace("camelia", apart))
+  expect price(parse_map("M:{apart}"), her_rates).color_trials.map(trial => trial.pattern)
+    == ["cam\u{e9}lia"]
+  expect price(Panel { rows: [[:gap(apart)]] }, her_rates) fails UnpricedPattern { .. }
+
+  var built = her_rates
+  built.patterns[apart] = Pattern { replica: 1, color_trial: 2 }
+  both = Panel { rows: [[:gap(apart), :gap("cam\u{e9}lia")]] }
+  expect price(both, built).color_trials.map(trial => trial.price) == [50, 2]
+}
+
 test "a caller can tell what was refused" {
   expect parse_map("") fails MapProblem.no_tiles
   expect parse_rates("[]") fails RatesProblem { .. }

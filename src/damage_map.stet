@@ -2,6 +2,7 @@
 //
 //     .  C   CG         # A comment runs to the end of its line.
 //     L  LG  M:camelia
+import unicode
 import ./map_meaning {
   is_one_line, is_tile, is_valid, row_stands_for, rows_in, stands_for, words_in,
 }
@@ -86,7 +87,7 @@ fn parse_row(line: Int, text: Str) -> List<Condition> {
   words = text.words().list()
   comment_start = words.find_where(word => word.starts_with("#")) else words.size
   words[..comment_start].map(word => {
-    parse_tile(word) catch reason { fail Problem.bad_tile(line, word, reason) }
+    parse_tile(word) catch reason { fail Problem.bad_tile(line, unicode.nfc(word), reason) }
   })
 }
 
@@ -117,7 +118,8 @@ fn parse_tile(word: Str) -> Condition {
   }
 
   if marks.has('M') and marks != "M" { fail BadTile.damaged_gap }
-  name = pattern else fail BadTile.no_pattern
-  if name.is_empty() { fail BadTile.no_pattern }
+  written = pattern else fail BadTile.no_pattern
+  if written.is_empty() { fail BadTile.no_pattern }
+  name = unicode.nfc(written)
   if marks == "M" { :gap(name) } else { :beyond_repair(name, is_loose) }
 }

@@ -58,9 +58,11 @@ pub fn parse(source: [u8]) -> Rates {
   }
 
   // However its accents are stored, each name is read in its composed form, with its own prices.
-  claim if succeeds { decode(source) returns written and result.is_composed_from(written) }
+  claim if succeeds {
+    decode(source) returns written and result.is_composed_from(written)
+  }
 
-  rates = decode(source) catch e { fail Problem { field: e.path, reason: "{e.reason}" } }
+  rates = with_composed_names(decode(source))
   for name, _ in rates.patterns {
     if name.has('#') or name.words().list() != [name] {
       fail Problem {
@@ -90,9 +92,17 @@ spec fn are_composed_from(names: [Text], written: [Text]) -> Bool {
 }
 
 fn decode(source: [u8]) -> Rates {
-  rates = json.decode_strict<Rates>(source)
-  refuse_third_digits(json.parse(source).root())
+  rates = json.decode_strict<Rates>(source) catch e {
+    // This path has names with their escapes, and one that's very long may be cut inside an escape.
+    fail problem_at(json.unquote("\"{e.path}\"") else e.path, e.reason)
+  }
+
+  refuse_third_digits(json.parse(source).root()) catch e { fail problem_at(e.path, e.reason) }
   rates
+}
+
+fn problem_at(path: Str, reason: LogLine) -> Problem {
+  Problem { field: unicode.nfc(path), reason: "{reason}" }
 }
 
 // JSON reads 1.200 as 1.20, but in Portugal it may mean 1200, so this looks at how each number is
@@ -113,6 +123,49 @@ const decimal_digits = ascii_set("0123456789")
 fn digits_after_point(number: Str) -> Size {
   (_, some(fraction)) = number.cut('.') else return 0
   fraction.bytes.skip(0, decimal_digits)
+}
+
+// This comes after decoding, since JSON may write an accent as an escape.
+fn with_composed_names(written: Rates) -> Rates {
+  claim if succeeds { result.is_composed_from(written) }
+
+  Steps { crack, lost_glaze, loose, beyond_repair, gap } = written.steps
+  Rates {
+    ..written,
+    treatments: with_composed_keys("treatments", written.treatments),
+    steps: Steps {
+      crack: composed(crack),
+      lost_glaze: composed(lost_glaze),
+      loose: composed(loose),
+      beyond_repair: composed(beyond_repair),
+      gap: composed(gap),
+    },
+    patterns: with_composed_keys("patterns", written.patterns),
+  }
+}
+
+fn composed(names: [Text]) -> List<Text> {
+  claim are_composed_from(result, names)
+
+  names.map(name => unicode.nfc(name))
+}
+
+fn with_composed_keys<T: Copy + Equal>(field: Str, written: Map<Text, T>) -> Map<Text, T> {
+  claim if succeeds {
+    are_composed_from(result.keys(), written.keys()) and result.values() == written.values()
+  }
+
+  var priced = Map<Text, T>()
+  for spelling, prices in written {
+    name = unicode.nfc(spelling)
+    if priced.has(name) {
+      fail Problem { field: "{field}.{name}", reason: "appears twice" }
+    }
+
+    priced[name] = prices
+  }
+
+  priced
 }
 
 // The steps of each of a tile's defects in turn, so with repeats. Only claims use this.

@@ -83,6 +83,11 @@ test "any price is read with two digits after its point, and refused with more" 
   }
 }
 
+test "a complaint gives a name composed, even if it's written in escapes" {
+  expect complaint(`camelia": { "replica": 42`, `came\u0301lia": { "replica": -42`)
+    == "patterns.camélia.replica: can't be negative"
+}
+
 test "a name that looks like a price isn't one" {
   expect complaint(each(`"bond"`, `"figura"`), each(`"1.200"`, `"B-72.500"`)) == "nothing"
 }

@@ -62,6 +62,14 @@ test "any spelling of a job's names is read as the composed one" (seed: u64, oth
   expect outcome(respelled(edit rng, map, false), respelled(edit rng, rates_json, true)) == expected
 }
 
+test "names that only look alike stay different" {
+  (one, other) =
+    each(("figura", "\u{fb01}gura"), ("barra", "b\u{430}rra"), ("barra", "barra\u{200b}"))
+  her_rates = rates.parse(samples.rates_json.replace("camelia", other))
+  priced = quote.price(damage_map.parse("M:{one} M:{other}"), her_rates)
+  expect priced.color_trials.map(trial => trial.pattern).sorted() == [one, other]
+}
+
 test "a refusal is the same in any spelling" (seed: u64) {
   var rng = random.new(seed)
   (map, from, to) = each(
