@@ -1,10 +1,7 @@
 # Notes
 
 ## Open questions
-- In stages, should the whole job's VAT be the sum of the stages' VAT, or be rounded afresh on the whole
-  amount? They can differ by up to half a cent for each stage, and the ticket's cases fit both. It's the
-  sum, since each stage is invoiced separately and rule 11 has the stages add up to the total. So two
-  stages of 350.50 at 23% have 80.62 each and 161.24 in all, though 23% of 701.00 is 161.23.
+None.
 
 ## Rules that must always hold
 1. A tile is charged for each treatment at most once, even when several defects require it.
@@ -29,6 +26,8 @@
 14. No price that's written with a third digit after its point gets a quote.
 15. Every tile that I write before a comment is read whole, or the map is refused.
 16. How an accent is stored in my map or rates never changes the quote.
+17. In stages, the whole job's VAT is the sum of the stages' VAT, since that's what my invoices add up
+    to. It isn't rounded afresh on the whole amount.
 
 ## Other rules
 - A gap is a whole missing tile, so it always gets a replica. It gets just the `gap` steps, even in a

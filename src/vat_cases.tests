@@ -19,8 +19,8 @@ fn at_once(her_rates: Rates, map: [u8] = example_map) -> Text {
   report.text(panel, quote.price(panel, her_rates))
 }
 
-fn in_stages(her_rates: Rates, values: [Text]) -> Text {
-  panel = damage_map.parse(example_map.utf8_lossy())
+fn in_stages(her_rates: Rates, values: [Text], map: [u8] = example_map) -> Text {
+  panel = damage_map.parse(map.utf8_lossy())
   report.staged_text(panel, staged_quote.price(panel, her_rates, schedule.parse(values)))
 }
 
@@ -81,6 +81,16 @@ test "each stage has its own VAT" {
     "Before VAT 622.50 / VAT at 23% 143.18 / Stage 2 total 765.68",
     "Before VAT 972.50 / VAT at 23% 223.68 / Total in euros 1196.18"
       + " / The same areas in one stage 1036.28",
+  ]
+}
+
+test "the whole job's VAT is the sum of the stages', though 23% of its amount is 161.23" {
+  her_rates = Rates { ..rates_at(23), site_minimum: 350.50 }
+  expect outline(in_stages(her_rates, ["1", "2"], "L . L")).filter(it => it.contains("VAT")) == [
+    "Before VAT 350.50 / VAT at 23% 80.62 / Stage 1 total 431.12",
+    "Before VAT 350.50 / VAT at 23% 80.62 / Stage 2 total 431.12",
+    "Before VAT 701.00 / VAT at 23% 161.24 / Total in euros 862.24"
+      + " / The same areas in one stage 431.12",
   ]
 }
 
