@@ -65,6 +65,12 @@ awk '{ print } /"patterns"/ {
 }' "$rates" > many_patterns
 expect_quote "many patterns" many_patterns 4770015.00
 
+# The same picture with an accent in every name, composed in the rates and apart on the map.
+sed "s/M:p/M:e$(printf '\314\201')/g" map > apart
+mv apart map
+sed 's/^"p/"é/' many_patterns > accented_patterns
+expect_quote "many accented patterns" accented_patterns 4770015.00
+
 # A stage for each of 10,000 gaps, which also makes its pattern ahead for one large area. That area
 # comes last, and has 35,000 more patterns. Each of the small stages is raised to the minimum:
 # 10,000 x 350 + 15 + 45,000 x 16 + 35,000 x (1 + 2) + 11,667 x 70
