@@ -33,8 +33,9 @@ those that share an edge are one area. In a quote, `r3c5` is row 3 and column 5 
 
 ## The rates
 Start from [example/rates.json](example/rates.json). Prices are in euros, to the cent, before VAT.
-A price or a minimum with more than two digits after its point is refused, even if they're zeros, it's
-in quotes or no tile needs it. So write twelve hundred euros as `1200` or `1200.00`, and not as `1.200`.
+A price or a minimum with more than two digits after its point is refused, even if they're zeros. That
+holds in quotes too, and even if no tile needs it. So write twelve hundred euros as `1200` or `1200.00`,
+and not as `1.200`.
 
 | Field | What it holds |
 |-|-|
@@ -170,7 +171,7 @@ within that.
 - A tile gets just the steps that its marks call for.
 - A tile with an `L` is lifted, and a firm tile never is. A lifted area has an `L`, and every `L` or `M`
   that shares an edge with it.
-- `parse_rates` accepts no pattern whose name has a space or a `#`, and so couldn't be on a map.
+- `parse_rates` accepts no pattern whose name has a `#`, or wouldn't be one word on a map.
 - Once the JSON is decoded, `parse_rates` gives every treatment, pattern and step its composed name, and
   keeps their prices and their order. It never merges two of them. That the whole quote, or the refusal,
   is then the same in any spelling is only tested.
