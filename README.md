@@ -13,8 +13,8 @@ its output.
 ## The damage map
 Write a line for each row and a word for each tile. Every row has the same number of tiles. A `#`
 begins a comment at the start of a line, or after a space or a tab. One that's inside a tile's word or
-touches its end, as in `M:barra#2` or `L#`, is refused. Lines end with LF or CR LF, and one with no tiles
-is skipped.
+touches its end, as in `M:barra#2` or `L#`, is refused. Lines end with LF or CR LF. A map holds one panel,
+so a line with no tiles is skipped, and separates nothing.
 
     M:barra  .  L   LC
     CG       G  LG  LX:camelia
@@ -50,8 +50,9 @@ and not as `1.200`.
 ## Names
 Spellings that Unicode counts as the same text (canonically equivalent) are one name, for patterns,
 treatments and steps, in the map and the rates. So it doesn't matter whether the `é` of `camélia` is
-stored as one character, or as an `e` and a separate accent. A name is printed, and put in order, in its
-composed form (NFC). Rates that price one name in two such spellings are refused.
+stored as one character, or as an `e` and a separate accent. A name is put in order, and printed in a
+quote or a refusal, in its composed form (NFC). Rates that price one name in two such spellings are
+refused.
 
 Case and accents still count, so `camelia` isn't `camélia`. Names that only look alike in other ways stay
 different, such as one with a Cyrillic `а` for a Latin `a`, or with the single character `ﬁ` for `fi`.
@@ -99,8 +100,8 @@ After the total comes the price of the same areas in one stage, which shows what
 
 ## VAT
 VAT comes last, on everything, including what a minimum adds. It goes to the nearest cent, and half a
-cent goes up. With `"vat_percent": 23`, the example's charges end like this. At 0, or without the field,
-there are no lines for VAT.
+cent goes up. With `"vat_percent": 23`, the example's charges end like this. The two lines for VAT are
+left out only at a rate of 0, or without the field.
 
     Before VAT                                842.50
     VAT at 23%                                193.78
