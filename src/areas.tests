@@ -33,7 +33,7 @@ test "a gap that only meets a loose patch at a corner is worked in place" {
   expect areas_of("L M:a .\n. . M:a") == ["lifted r1c1 r1c2", "in_place r2c3"]
 }
 
-test "a gap that reaches no loose tile still joins firm ones" {
+test "a gap that reaches no loose tile joins firm ones" {
   expect areas_of("C M:a G L") == ["in_place r1c1 r1c2 r1c3", "lifted r1c4"]
 }
 

@@ -14,3 +14,6 @@ pub const camelia: [Str; 2] = ["cam\u{e9}lia", "came\u{301}lia"]
 pub const dessalinizacao: [Str; 2] = ["dessaliniza\u{e7}\u{e3}o", "dessalinizac\u{327}a\u{303}o"]
 
 pub fn sample_rates() -> Rates { rates.parse(rates_json) }
+
+// The sample's rates, read after one edit to their JSON.
+pub fn rates_with(from: Str, to: Str) -> Rates { rates.parse(rates_json.replace(from, to)) }

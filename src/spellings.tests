@@ -1,11 +1,9 @@
 // How an accent is stored, in the map or the rates, never changes what's read or what's said of it.
 import random { Rng }
-import ./damage_map
 import ./jobs { random_job }
-import ./quote
 import ./rates
-import ./report
 import ./samples
+import ./case_helpers { at_once }
 
 // Each list has spellings that Unicode counts as the same text, with the composed one first.
 const spellings: List<List<Text>> = [
@@ -42,12 +40,7 @@ fn respelled(edit rng: Rng, text: Str, is_json: Bool) -> Text {
 
 // The printed quote, or why there's none.
 fn outcome(map: Str, rates_json: Str) -> Text {
-  {
-    panel = damage_map.parse(map)
-    report.text(panel, quote.price(panel, rates.parse(rates_json)))
-  } catch e {
-    "refused: {e}"
-  }
+  (at_once(map, rates.parse(rates_json)).text) catch e { "refused: {e}" }
 }
 
 test "any spelling of a job's names is read as the composed one" (seed: u64, other_seed: u64) {
@@ -65,8 +58,7 @@ test "any spelling of a job's names is read as the composed one" (seed: u64, oth
 test "names that only look alike stay different" {
   (one, other) =
     each(("figura", "\u{fb01}gura"), ("barra", "b\u{430}rra"), ("barra", "barra\u{200b}"))
-  her_rates = rates.parse(samples.rates_json.replace("camelia", other))
-  priced = quote.price(damage_map.parse("M:{one} M:{other}"), her_rates)
+  priced = at_once("M:{one} M:{other}", samples.rates_with("camelia", other)).quote
   expect priced.color_trials.map(trial => trial.pattern).sorted() == [one, other]
 }
 

@@ -1,50 +1,11 @@
 // The quotes in stages that the restorer worked out by hand, on the example's rates. They're read
 // back from the printed text. Her refusals are in main.tests.
-import ./damage_map
-import ./quote
-import ./report
-import ./samples { example_map, sample_rates }
-import ./schedule
-import ./staged_quote
-
-pub data Printed { lines: List<Text> }
-
-pub fn with_single_spaces(text: Str) -> Printed {
-  Printed { lines: text.lines().map(line => line.words().list().join(" ")) }
-}
-
-fn work_out(values: [Text], map: Str = "") -> Printed {
-  panel = damage_map.parse(if map.is_empty() { example_map.utf8_lossy() } else { Text(map) })
-  priced = staged_quote.price(panel, sample_rates(), schedule.parse(values))
-  with_single_spaces(report.staged_text(panel, priced))
-}
-
-fn Printed.sections(self) -> List<List<Text>> {
-  @lines.split_where(line => line.is_empty()).map(section => copy section)
-}
-
-// A line for each section between the plan and the loads. An area has just its number and total.
-pub fn Printed.outline(self) -> List<Text> {
-  @sections()[1..].filter(lines => not lines[0].starts_with("Kiln load")).map(lines => {
-    if lines[0].starts_with("Area ") {
-      "{lines[0].cut(':').0}{lines[lines.size - 1].trim_prefix("Area total")}"
-    } else {
-      lines.join(" / ")
-    }
-  })
-}
-
-pub fn Printed.loads(self) -> List<Text> { @sections().last() else [] }
-
-fn Printed.replicas(self, area: Int) -> List<Text> {
-  lines = @sections().first_where(it => it[0].starts_with("Area {area}:")) else []
-  lines.filter(line => line.starts_with("replica") or line.starts_with("share"))
-}
+import ./samples { example_map }
+import ./case_helpers { at_once, in_stages }
 
 test "one stage with the rest has the lines of the ordinary quote" {
-  panel = damage_map.parse(example_map.utf8_lossy())
-  ordinary = with_single_spaces(report.text(panel, quote.price(panel, sample_rates()))).lines
-  expect work_out(["rest"]).lines.join("\n")
+  ordinary = at_once(example_map).lines()
+  expect in_stages(example_map, ["rest"]).lines().join("\n")
     == ordinary.join("\n")
       .replace("Area 1:", "Stage 1\n\nArea 1:")
       .replace(
@@ -55,8 +16,8 @@ test "one stage with the rest has the lines of the ordinary quote" {
 }
 
 test "the lifted area comes first, and then the rest" {
-  printed = work_out(["lifted", "rest"])
-  expect printed.outline() == [
+  worked = in_stages(example_map, ["lifted", "rest"])
+  expect worked.outline() == [
     "Stage 1",
     "Area 2 377.50",
     "Color trials / camelia 50.00",
@@ -70,19 +31,16 @@ test "the lifted area comes first, and then the rest" {
     "Stage 2 total 353.00",
     "Total in euros 842.50 / The same areas in one stage 842.50",
   ]
-  expect printed.loads() == [
-    "Kiln load 1: 70.00, included in stage 1",
-    "camelia: r3c5",
-    "Kiln load 2: 70.00, included in stage 2",
-    "barra: r1c1 r1c2 r4c6",
+  expect worked.loads() == [
+    "Kiln load 1: 70.00, included in stage 1 / camelia: r3c5",
+    "Kiln load 2: 70.00, included in stage 2 / barra: r1c1 r1c2 r4c6",
   ]
 }
 
 test "areas in no stage stay on the plan, and their replicas aren't made" {
-  printed = work_out(["4,2"])
-  expect printed.sections()[0]
-    == ["Work areas", "1 1 . . . .", ". . . 2 2 .", "3 3 . 2 2 .", ". . . . . 4"]
-  expect printed.outline() == [
+  worked = in_stages(example_map, ["4,2"])
+  expect worked.plan() == "1 1 . . . . / . . . 2 2 . / 3 3 . 2 2 . / . . . . . 4"
+  expect worked.outline() == [
     "Stage 1",
     "Area 2 342.50",
     "Area 4 94.00",
@@ -91,14 +49,13 @@ test "areas in no stage stay on the plan, and their replicas aren't made" {
     "Stage 1 total 583.50",
     "Total in euros 583.50 / The same areas in one stage 583.50 / Areas not quoted: 1 3",
   ]
-  expect printed.replicas(each(2, 4))[1] == "share of kiln load 1 1 tile 35.00"
-  expect printed.loads()
-    == ["Kiln load 1: 70.00, included in stage 1", "barra: r4c6", "camelia: r3c5"]
+  expect worked.replicas(each(2, 4))[1] == "share of kiln load 1 1 tile 35.00"
+  expect worked.loads() == ["Kiln load 1: 70.00, included in stage 1 / barra: r4c6 / camelia: r3c5"]
 }
 
 test "what's made ahead counts toward the stage's minimum" {
-  printed = work_out(["4", "1-3"])
-  expect printed.outline() == [
+  worked = in_stages(example_map, ["4", "1-3"])
+  expect worked.outline() == [
     "Stage 1",
     "Area 4 82.33",
     "Made ahead for area 1 / replica of barra 2 x 28.00 56.00 / share of kiln load 1 2 tiles 46.67",
@@ -114,14 +71,13 @@ test "what's made ahead counts toward the stage's minimum" {
     "Stage 2 total 622.50",
     "Total in euros 972.50 / The same areas in one stage 842.50",
   ]
-  expect printed.replicas(1) == ["replica of barra: 2 made in stage 1"]
-  expect printed.loads()[..2]
-    == ["Kiln load 1: 70.00, included in stage 1", "barra: r1c1 r1c2 r4c6"]
+  expect worked.replicas(1) == ["replica of barra: 2 made in stage 1"]
+  expect worked.loads()[0] == "Kiln load 1: 70.00, included in stage 1 / barra: r1c1 r1c2 r4c6"
 }
 
 test "each stage has both kinds of minimum to itself" {
   minimums = "Site minimums / desalinate 80.00 - 6.00 74.00 / the whole job 350.00 - 172.50 177.50"
-  expect work_out(["1", "2"], "L . L").outline() == [
+  expect in_stages("L . L", ["1", "2"]).outline() == [
     "Stage 1",
     "Area 1 98.50",
     minimums,
@@ -135,8 +91,8 @@ test "each stage has both kinds of minimum to itself" {
 }
 
 test "stages never share a load, even if two would fit together" {
-  printed = work_out(["1", "2", "3"], "M:barra . M:barra M:camelia . M:barra M:camelia M:figura")
-  expect printed.outline() == [
+  worked = in_stages("M:barra . M:barra M:camelia . M:barra M:camelia M:figura", ["1", "2", "3"])
+  expect worked.outline() == [
     "Stage 1",
     "Area 1 82.34",
     "Made ahead for area 2 / replica of barra 1 x 28.00 28.00 / share of kiln load 1 1 tile 23.33",
@@ -156,24 +112,21 @@ test "stages never share a load, even if two would fit together" {
     "Stage 3 total 353.00",
     "Total in euros 1053.00 / The same areas in one stage 754.00",
   ]
-  expect printed.replicas(3) == [
+  expect worked.replicas(3) == [
     "replica of barra: 1 made in stage 1",
     "replica of camelia: 1 made in stage 2",
     "replica of figura 1 x 130.00 130.00",
     "share of kiln load 3 1 tile 70.00",
   ]
-  expect printed.loads() == [
-    "Kiln load 1: 70.00, included in stage 1",
-    "barra: r1c1 r1c3 r1c6",
-    "Kiln load 2: 70.00, included in stage 2",
-    "camelia: r1c4 r1c7",
-    "Kiln load 3: 70.00, included in stage 3",
-    "figura: r1c8",
+  expect worked.loads() == [
+    "Kiln load 1: 70.00, included in stage 1 / barra: r1c1 r1c3 r1c6",
+    "Kiln load 2: 70.00, included in stage 2 / camelia: r1c4 r1c7",
+    "Kiln load 3: 70.00, included in stage 3 / figura: r1c8",
   ]
 }
 
 test "the rest may come first" {
-  expect work_out(["rest", "2"], "M:barra . M:barra . M:camelia").outline() == [
+  expect in_stages("M:barra . M:barra . M:camelia", ["rest", "2"]).outline() == [
     "Stage 1",
     "Area 1 82.34",
     "Area 3 96.33",

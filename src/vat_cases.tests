@@ -1,34 +1,17 @@
 // The quotes with VAT that the restorer worked out by hand, on the example's rates. They're read
 // back from the printed text. Her refusals are in main.tests.
-import ./damage_map
-import ./quote
 import ./rates { Rates }
-import ./report
 import ./samples { example_map, rates_json_with_vat }
-import ./schedule
-import ./staged_cases { with_single_spaces }
-import ./staged_quote
+import ./case_helpers { at_once, in_stages }
 
 const example_quote: [u8] = embed "../example/quote.txt"
 const example_in_stages: [u8] = embed "../example/quote_in_stages.txt"
 
 fn rates_at(percent: Int) -> Rates { rates.parse(rates_json_with_vat("{percent}")) }
 
-fn at_once(her_rates: Rates, map: [u8] = example_map) -> Text {
-  panel = damage_map.parse(map.utf8_lossy())
-  report.text(panel, quote.price(panel, her_rates))
-}
-
-fn in_stages(her_rates: Rates, values: [Text], map: [u8] = example_map) -> Text {
-  panel = damage_map.parse(map.utf8_lossy())
-  report.staged_text(panel, staged_quote.price(panel, her_rates, schedule.parse(values)))
-}
-
-fn outline(text: Str) -> List<Text> { with_single_spaces(text).outline() }
-
 test "at 23, every charge keeps its amount, and the VAT comes after the minimums" {
-  printed = with_single_spaces(at_once(rates_at(23)))
-  expect printed.outline() == [
+  worked = at_once(example_map, rates_at(23))
+  expect worked.outline() == [
     "Area 1 149.67",
     "Area 2 377.50",
     "Area 3 86.00",
@@ -37,16 +20,14 @@ test "at 23, every charge keeps its amount, and the VAT comes after the minimums
     "Site minimums / desalinate 80.00 - 18.00 62.00",
     "Before VAT 842.50 / VAT at 23% 193.78 / Total in euros 1036.28",
   ]
-  expect printed.loads() == [
-    "Kiln load 1: 70.00, included above",
-    "barra: r1c1 r1c2 r4c6",
-    "Kiln load 2: 70.00, included above",
-    "camelia: r3c5",
+  expect worked.loads() == [
+    "Kiln load 1: 70.00, included above / barra: r1c1 r1c2 r4c6",
+    "Kiln load 2: 70.00, included above / camelia: r3c5",
   ]
 }
 
-test "the new lines have their amounts in the usual column" {
-  expect at_once(rates_at(23)).contains("""
+test "the lines for VAT have their amounts in the usual column" {
+  expect at_once(example_map, rates_at(23)).text.contains("""
     Site minimums
       desalinate              80.00 - 18.00    62.00
 
@@ -57,36 +38,39 @@ test "the new lines have their amounts in the usual column" {
 }
 
 test "half a cent goes up" {
-  expect outline(at_once(rates_at(13))).last()
+  expect at_once(example_map, rates_at(13)).outline().last()
     == "Before VAT 842.50 / VAT at 13% 109.53 / Total in euros 952.03"
 }
 
 test "less than half a cent goes down" {
   var her_rates = rates_at(6)
   her_rates.setup.lifted = 60.01
-  expect outline(at_once(her_rates)).last()
+  expect at_once(example_map, her_rates).outline().last()
     == "Before VAT 842.51 / VAT at 6% 50.55 / Total in euros 893.06"
 }
 
 test "the job's minimum is before VAT, and bears it" {
-  expect outline(at_once(rates_at(23), "M:barra . M:barra . M:camelia")).last_items(2) == [
+  expect at_once("M:barra . M:barra . M:camelia", rates_at(23)).outline().last_items(2) == [
     "Site minimums / the whole job 350.00 - 346.00 4.00",
     "Before VAT 350.00 / VAT at 23% 80.50 / Total in euros 430.50",
   ]
 }
 
 test "each stage has its own VAT" {
-  expect outline(in_stages(rates_at(23), ["4", "1-3"])).filter(it => it.contains("VAT")) == [
-    "Before VAT 350.00 / VAT at 23% 80.50 / Stage 1 total 430.50",
-    "Before VAT 622.50 / VAT at 23% 143.18 / Stage 2 total 765.68",
-    "Before VAT 972.50 / VAT at 23% 223.68 / Total in euros 1196.18"
-      + " / The same areas in one stage 1036.28",
-  ]
+  expect in_stages(example_map, ["4", "1-3"], rates_at(23))
+      .outline()
+      .filter(it => it.contains("VAT"))
+    == [
+      "Before VAT 350.00 / VAT at 23% 80.50 / Stage 1 total 430.50",
+      "Before VAT 622.50 / VAT at 23% 143.18 / Stage 2 total 765.68",
+      "Before VAT 972.50 / VAT at 23% 223.68 / Total in euros 1196.18"
+        + " / The same areas in one stage 1036.28",
+    ]
 }
 
 test "the whole job's VAT is the sum of the stages', though 23% of its amount is 161.23" {
   her_rates = Rates { ..rates_at(23), site_minimum: 350.50 }
-  expect outline(in_stages(her_rates, ["1", "2"], "L . L")).filter(it => it.contains("VAT")) == [
+  expect in_stages("L . L", ["1", "2"], her_rates).outline().filter(it => it.contains("VAT")) == [
     "Before VAT 350.50 / VAT at 23% 80.62 / Stage 1 total 431.12",
     "Before VAT 350.50 / VAT at 23% 80.62 / Stage 2 total 431.12",
     "Before VAT 701.00 / VAT at 23% 161.24 / Total in euros 862.24"
@@ -95,7 +79,7 @@ test "the whole job's VAT is the sum of the stages', though 23% of its amount is
 }
 
 test "areas in no stage bear no VAT" {
-  expect outline(in_stages(rates_at(23), ["4,2"])).last_items(2) == [
+  expect in_stages(example_map, ["4,2"], rates_at(23)).outline().last_items(2) == [
     "Before VAT 583.50 / VAT at 23% 134.21 / Stage 1 total 717.71",
     "Before VAT 583.50 / VAT at 23% 134.21 / Total in euros 717.71"
       + " / The same areas in one stage 717.71 / Areas not quoted: 1 3",
@@ -103,16 +87,16 @@ test "areas in no stage bear no VAT" {
 }
 
 test "a sound panel shows its VAT, though that's nothing" {
-  expect outline(at_once(rates_at(23), "."))
+  expect at_once(".", rates_at(23)).outline()
     == ["Before VAT 0.00 / VAT at 23% 0.00 / Total in euros 0.00"]
 }
 
 test "at 100, the total is doubled" {
-  expect outline(at_once(rates_at(100))).last()
+  expect at_once(example_map, rates_at(100)).outline().last()
     == "Before VAT 842.50 / VAT at 100% 842.50 / Total in euros 1685.00"
 }
 
 test "at 0, the quote is the one without VAT, byte for byte" {
-  expect at_once(rates_at(0)) == example_quote.utf8_lossy()
-  expect in_stages(rates_at(0), ["4", "1-3"]) == example_in_stages.utf8_lossy()
+  expect at_once(example_map, rates_at(0)).text == example_quote.utf8_lossy()
+  expect in_stages(example_map, ["4", "1-3"], rates_at(0)).text == example_in_stages.utf8_lossy()
 }

@@ -1,111 +1,98 @@
 // The cases that the restorer worked out by hand, on the example's rates.
-import ./damage_map
 import ./money { Price }
 import ./quote { Quote }
-import ./rates { Capacity }
-import ./report
 import ./samples { sample_rates }
+import ./case_helpers { at_once }
 
-data Worked { quote: Quote, printed: Text }
+fn Quote.area_totals(self) -> List<Price> { @areas.map(area => area.total) }
 
-fn work_out(map: Str, capacity: Capacity = 3) -> Worked {
-  var her_rates = sample_rates()
-  her_rates.kiln.capacity = capacity
-  panel = damage_map.parse(map)
-  priced = quote.price(panel, her_rates)
-  Worked { quote: priced, printed: report.text(panel, priced) }
+fn Quote.shares(self, load: Int) -> List<Price> {
+  @kiln_loads[load - 1].replicas.map(replica => replica.firing)
 }
 
-fn Worked.area_totals(self) -> List<Price> { @quote.areas.map(area => area.total) }
-
-fn Worked.shares(self, load: Int) -> List<Price> {
-  @quote.kiln_loads[load - 1].replicas.map(replica => replica.firing)
-}
-
-// What the printed list of loads says is in each one.
-fn Worked.loads(self) -> List<Text> {
-  @printed.lines()
-    .split_where(line => line.starts_with("Kiln load"))[1..]
-    .map(lines => lines.map(line => line.trim()).join(", "))
-}
-
-fn Worked.plan(self) -> Text {
-  rows = @printed.lines().split_where(line => line.is_empty())[0][1..]
-  rows.map(row => row.words().list().join(" ")).join(" / ")
-}
-
-fn Worked.headings(self) -> List<Text> {
-  @printed.lines().filter(line => line.starts_with("Area ")).map(line => Text(line))
-}
-
-fn Worked.work(self, area: Int) -> Text {
-  @quote.areas[area - 1].treatments.map(line => "{line.tiles.size} {line.treatment}").join(", ")
+fn Quote.work(self, area: Int) -> Text {
+  @areas[area - 1].treatments.map(line => "{line.tiles.size} {line.treatment}").join(", ")
 }
 
 test "two pairs take a load each" {
-  worked = work_out("M:barra . M:barra . M:camelia . M:camelia")
-  expect worked.loads() == ["barra: r1c1 r1c3", "camelia: r1c5 r1c7"]
-  expect worked.shares(1) + worked.shares(2) == [35, 35, 35, 35]
-  expect worked.area_totals() == [94, 94, 108, 108]
+  worked = at_once("M:barra . M:barra . M:camelia . M:camelia")
+  expect worked.loads() == [
+    "Kiln load 1: 70.00, included above / barra: r1c1 r1c3",
+    "Kiln load 2: 70.00, included above / camelia: r1c5 r1c7",
+  ]
+  expect worked.quote.shares(1) + worked.quote.shares(2) == [35, 35, 35, 35]
+  expect worked.quote.area_totals() == [94, 94, 108, 108]
   expect worked.quote.total == 489
 }
 
 test "three pairs take three loads, and not two" {
-  worked = work_out("M:barra M:barra . M:camelia M:camelia . M:figura M:figura")
-  expect worked.loads() == ["barra: r1c1 r1c2", "camelia: r1c4 r1c5", "figura: r1c7 r1c8"]
-  expect worked.area_totals() == [173, 201, 377]
+  worked = at_once("M:barra M:barra . M:camelia M:camelia . M:figura M:figura")
+  expect worked.loads() == [
+    "Kiln load 1: 70.00, included above / barra: r1c1 r1c2",
+    "Kiln load 2: 70.00, included above / camelia: r1c4 r1c5",
+    "Kiln load 3: 70.00, included above / figura: r1c7 r1c8",
+  ]
+  expect worked.quote.area_totals() == [173, 201, 377]
   expect worked.quote.total == 926
 }
 
 test "whole loads come first, and then the largest batch that's left" {
-  worked = work_out("M:barra . {"M:camelia ".repeat(5)}. M:figura M:figura M:figura")
-  expect worked.loads()
-    == ["camelia: r1c3 r1c4 r1c5", "figura: r1c9 r1c10 r1c11", "camelia: r1c6 r1c7, barra: r1c1"]
-  expect worked.shares(3) == [23.34, 23.33, 23.33]
-  expect worked.area_totals() == [82.33, 421.67, 523]
+  worked = at_once("M:barra . {"M:camelia ".repeat(5)}. M:figura M:figura M:figura")
+  expect worked.loads() == [
+    "Kiln load 1: 70.00, included above / camelia: r1c3 r1c4 r1c5",
+    "Kiln load 2: 70.00, included above / figura: r1c9 r1c10 r1c11",
+    "Kiln load 3: 70.00, included above / camelia: r1c6 r1c7 / barra: r1c1",
+  ]
+  expect worked.quote.shares(3) == [23.34, 23.33, 23.33]
+  expect worked.quote.area_totals() == [82.33, 421.67, 523]
   expect worked.quote.total == 1202
 }
 
 test "a small batch goes back to an earlier load that has room" {
-  worked = work_out("M:barra . M:camelia M:camelia . M:figura M:figura M:figura", capacity: 4)
-  expect worked.loads() == ["figura: r1c6 r1c7 r1c8, barra: r1c1", "camelia: r1c3 r1c4"]
-  expect worked.area_totals() == [76.50, 201, 505.50]
+  var her_rates = sample_rates()
+  her_rates.kiln.capacity = 4
+  worked = at_once("M:barra . M:camelia M:camelia . M:figura M:figura M:figura", her_rates)
+  expect worked.loads() == [
+    "Kiln load 1: 70.00, included above / figura: r1c6 r1c7 r1c8 / barra: r1c1",
+    "Kiln load 2: 70.00, included above / camelia: r1c3 r1c4",
+  ]
+  expect worked.quote.area_totals() == [76.50, 201, 505.50]
   expect worked.quote.total == 958
 }
 
 test "gaps between loose tiles make one hole, with one setup" {
-  worked = work_out("L M:barra M:barra L")
+  worked = at_once("L M:barra M:barra L")
   expect worked.plan() == "1 1 1 1"
   expect worked.headings() == ["Area 1: 4 tiles lifted"]
   expect worked.quote.areas[0].setup == 60
-  expect worked.work(1) == "2 face, 2 lift, 4 clear mortar, 2 clean, 2 desalinate, 4 set"
-  expect worked.area_totals() == [295]
+  expect worked.quote.work(1) == "2 face, 2 lift, 4 clear mortar, 2 clean, 2 desalinate, 4 set"
+  expect worked.quote.area_totals() == [295]
   expect worked.quote.total == 398
 }
 
-test "a lifted gap no longer joins the firm tiles beside it" {
-  worked = work_out("C M:barra C\n. L .")
+test "a lifted gap doesn't join the firm tiles beside it" {
+  worked = at_once("C M:barra C\n. L .")
   expect worked.plan() == "1 2 3 / . 2 ."
   expect worked.headings()
     == ["Area 1: 1 tile in place", "Area 2: 2 tiles lifted", "Area 3: 1 tile in place"]
-  expect worked.area_totals() == [57.50, 212.50, 57.50]
+  expect worked.quote.area_totals() == [57.50, 212.50, 57.50]
   expect worked.quote.total == 436.50
 }
 
 test "neither a firm X nor a corner connects a gap to a loose tile" {
-  worked = work_out("L X:barra M:barra\n. M:barra .")
+  worked = at_once("L X:barra M:barra\n. M:barra .")
   expect worked.plan() == "1 2 2 / . 2 ."
   expect worked.headings() == ["Area 1: 1 tile lifted", "Area 2: 3 tiles in place"]
-  expect worked.area_totals() == [98.50, 229]
+  expect worked.quote.area_totals() == [98.50, 229]
   expect worked.quote.total == 436.50
 }
 
 test "an LX counts as loose, and an area may begin with a gap" {
-  worked = work_out("M:barra M:barra LX:camelia")
+  worked = at_once("M:barra M:barra LX:camelia")
   expect worked.plan() == "1 1 1"
   expect worked.headings() == ["Area 1: 3 tiles lifted"]
-  expect worked.work(1) == "1 cut out, 3 clear mortar, 3 set"
-  expect worked.loads() == ["barra: r1c1 r1c2, camelia: r1c3"]
-  expect worked.area_totals() == [288]
+  expect worked.quote.work(1) == "1 cut out, 3 clear mortar, 3 set"
+  expect worked.loads() == ["Kiln load 1: 70.00, included above / barra: r1c1 r1c2 / camelia: r1c3"]
+  expect worked.quote.area_totals() == [288]
   expect worked.quote.total == 373
 }
