@@ -249,6 +249,14 @@ test "a price of 1.200 is refused, and isn't taken for 1.20" with scenarios {
   })
 }
 
+test "a price's digits are counted before its exponent, so 1.255e3 is refused" with scenarios {
+  with_map("M:figura", () => {
+    write_file("rates", rates_json.replace("130", "1.255e3"))
+    expect run_command("map rates")
+      == refusal(1, "rates: patterns.figura.replica: must have at most 2 digits after the point")
+  })
+}
+
 test "a third digit is refused in any kind of price, even one that no tile needs" with scenarios {
   (name, price, spoiled, field) = each(
     ("site_minimum", "350", "1.200", "site_minimum"),
@@ -285,6 +293,15 @@ test "a missing file or argument exits with 2" with scenarios {
   with_map("C", () => {
     expect run_command("map prices") == refusal(2, `"prices": no such file or folder`)
     expect run_command("map").exit_code == 2
+  })
+}
+
+test "a file that isn't UTF-8 can't be read" with scenarios {
+  in_latin_1 = concat(["cam", [0xe9], "lia"])
+  (file, contents) = each(("map", example_map), ("rates", rates_json))
+  with_map(example_map.utf8_lossy(), () => {
+    write_file(file, contents.replace("camelia", in_latin_1))
+    expect run_command("map rates") == refusal(2, "\"{file}\": it isn't UTF-8 text")
   })
 }
 

@@ -1,4 +1,4 @@
-// The restorer's cases for how her prices, comments and names are read, on the example's rates.
+// The restorer's cases for how her prices, maps and names are read, on the example's rates.
 // Her refusals are in main.tests.
 import ./rates
 import ./samples { camelia, dessalinizacao, example_map, rates_json, rates_with }
@@ -9,10 +9,25 @@ test "twelve hundred euros can be written in any way that has no third digit" {
   expect at_once("M:figura", her_rates).outline().last() == "Total in euros 1391.00"
 }
 
+test "a price's digits are counted before its exponent, so 1200e-3 is read" {
+  worked = at_once("M:figura", rates_with("130", "1200e-3"))
+  expect worked.replicas(1).first() == "replica of figura 1 x 1.20 1.20"
+  expect worked.outline().first() == "Area 1 102.20"
+  expect worked.outline().last() == "Total in euros 350.00"
+}
+
 test "the job's minimum is what she wrote" {
   (minimum, total) = each(("1200", "1200.00"), ("1.20", "842.50"))
   expect at_once(example_map, rates_with("350", minimum)).outline().last()
     == "Total in euros {total}"
+}
+
+test "a repeated mark counts once, and a blank line separates nothing" {
+  worked = at_once("LL\n\nLCC")
+  expect worked.text == at_once("L\nLC").text
+  expect worked.headings() == ["Area 1: 2 tiles lifted"]
+  expect worked.outline().first() == "Area 1 175.00"
+  expect worked.outline().last() == "Total in euros 350.00"
 }
 
 test "a comment begins a line or follows a space, and a further # in it means nothing" {

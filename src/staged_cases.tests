@@ -1,6 +1,6 @@
 // The quotes in stages that the restorer worked out by hand, on the example's rates. They're read
 // back from the printed text. Her refusals are in main.tests.
-import ./samples { example_map }
+import ./samples { example_map, sample_rates }
 import ./case_helpers { at_once, in_stages }
 
 test "one stage with the rest has the lines of the ordinary quote" {
@@ -139,5 +139,23 @@ test "the rest may come first" {
     "Site minimums / the whole job 350.00 - 31.00 319.00",
     "Stage 2 total 350.00",
     "Total in euros 700.00 / The same areas in one stage 350.00",
+  ]
+}
+
+test "stages can save a load, and so cost less than the same areas at once" {
+  var her_rates = sample_rates()
+  her_rates.kiln.capacity = 7
+  her_rates.site_minimum = 0
+  for name in ["a", "b", "c", "d", "e", "f"] {
+    her_rates.patterns[name] = her_rates.patterns["barra"]
+  }
+
+  map = "M:a M:a M:a M:c M:c M:d M:d . M:b M:b M:b M:e M:e M:f M:f"
+  worked = in_stages(map, ["1", "2"], her_rates)
+  expect worked.quote.stages.map(stage => stage.kiln_loads.size) == [1, 1]
+  expect worked.outline().filter(line => line.lower_ascii().contains("total")) == [
+    "Stage 1 total 498.00",
+    "Stage 2 total 498.00",
+    "Total in euros 996.00 / The same areas in one stage 1066.00",
   ]
 }

@@ -78,6 +78,17 @@ test "the whole job's VAT is the sum of the stages', though 23% of its amount is
   ]
 }
 
+test "rounding alone can make stages cost a cent more" {
+  var her_rates = Rates { ..rates_at(23), site_minimum: 0 }
+  her_rates.treatments["desalinate"].site_minimum = 0
+  expect in_stages("L . L", ["1", "2"], her_rates).outline().filter(it => it.contains("VAT")) == [
+    "Before VAT 98.50 / VAT at 23% 22.66 / Stage 1 total 121.16",
+    "Before VAT 98.50 / VAT at 23% 22.66 / Stage 2 total 121.16",
+    "Before VAT 197.00 / VAT at 23% 45.32 / Total in euros 242.32"
+      + " / The same areas in one stage 242.31",
+  ]
+}
+
 test "areas in no stage bear no VAT" {
   expect in_stages(example_map, ["4,2"], rates_at(23)).outline().last_items(2) == [
     "Before VAT 583.50 / VAT at 23% 134.21 / Stage 1 total 717.71",

@@ -1,7 +1,7 @@
 // The cases that the restorer worked out by hand, on the example's rates.
 import ./money { Price }
 import ./quote { Quote }
-import ./samples { sample_rates }
+import ./samples { rates_with, sample_rates }
 import ./case_helpers { at_once }
 
 fn Quote.area_totals(self) -> List<Price> { @areas.map(area => area.total) }
@@ -95,4 +95,27 @@ test "an LX counts as loose, and an area may begin with a gap" {
   expect worked.loads() == ["Kiln load 1: 70.00, included above / barra: r1c1 r1c2 / camelia: r1c3"]
   expect worked.quote.area_totals() == [288]
   expect worked.quote.total == 373
+}
+
+test "a sound tile is never lifted to save a setup" {
+  expect at_once("L L L . L L L").outline() == [
+    "Area 1 175.50",
+    "Area 2 175.50",
+    "Site minimums / desalinate 80.00 - 36.00 44.00",
+    "Total in euros 395.00",
+  ]
+  expect at_once("L L L L L L L").outline()
+    == ["Area 1 329.50", "Site minimums / desalinate 80.00 - 42.00 38.00", "Total in euros 367.50"]
+}
+
+test "capitals come first among names, but trials keep the order of the rates" {
+  worked = at_once("M:barra M:Rosa", rates_with("figura", "Rosa"))
+  expect worked.replicas(1) == [
+    "replica of Rosa 1 x 130.00 130.00",
+    "replica of barra 1 x 28.00 28.00",
+    "share of kiln load 1 2 tiles 70.00",
+  ]
+  expect worked.loads() == ["Kiln load 1: 70.00, included above / Rosa: r1c2 / barra: r1c1"]
+  expect worked.outline()
+    == ["Area 1 275.00", "Color trials / barra 35.00 / Rosa 90.00", "Total in euros 400.00"]
 }
