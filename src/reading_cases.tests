@@ -1,8 +1,8 @@
 // The restorer's cases for how her prices, maps and names are read, on the example's rates.
 // Her refusals are in main.tests.
+import ./case_helpers { at_once }
 import ./rates
 import ./samples { camelia, dessalinizacao, example_map, rates_json, rates_with }
-import ./case_helpers { at_once }
 
 test "twelve hundred euros can be written in any way that has no third digit" {
   her_rates = rates_with("130", each("1200", "1200.00", `"1200"`, "1.2e3"))

@@ -1,9 +1,9 @@
 // How an accent is stored, in the map or the rates, never changes what's read or what's said of it.
 import random { Rng }
+import ./case_helpers { at_once }
 import ./jobs { random_job }
 import ./rates
 import ./samples
-import ./case_helpers { at_once }
 
 // Each list has spellings that Unicode counts as the same text, with the composed one first.
 const spellings: List<List<Text>> = [

@@ -1,7 +1,7 @@
 // The quotes in stages that the restorer worked out by hand, on the example's rates. They're read
 // back from the printed text. Her refusals are in main.tests.
-import ./samples { example_map, sample_rates }
 import ./case_helpers { at_once, in_stages }
+import ./samples { example_map, sample_rates }
 
 test "one stage with the rest has the lines of the ordinary quote" {
   ordinary = at_once(example_map).lines()

@@ -1,8 +1,8 @@
 // The quotes with VAT that the restorer worked out by hand, on the example's rates. They're read
 // back from the printed text. Her refusals are in main.tests.
+import ./case_helpers { at_once, in_stages }
 import ./rates { Rates }
 import ./samples { example_map, rates_json_with_vat }
-import ./case_helpers { at_once, in_stages }
 
 const example_quote: [u8] = embed "../example/quote.txt"
 const example_in_stages: [u8] = embed "../example/quote_in_stages.txt"
@@ -57,15 +57,13 @@ test "the job's minimum is before VAT, and bears it" {
 }
 
 test "each stage has its own VAT" {
-  expect in_stages(example_map, ["4", "1-3"], rates_at(23))
-      .outline()
-      .filter(it => it.contains("VAT"))
-    == [
-      "Before VAT 350.00 / VAT at 23% 80.50 / Stage 1 total 430.50",
-      "Before VAT 622.50 / VAT at 23% 143.18 / Stage 2 total 765.68",
-      "Before VAT 972.50 / VAT at 23% 223.68 / Total in euros 1196.18"
-        + " / The same areas in one stage 1036.28",
-    ]
+  worked = in_stages(example_map, ["4", "1-3"], rates_at(23))
+  expect worked.outline().filter(it => it.contains("VAT")) == [
+    "Before VAT 350.00 / VAT at 23% 80.50 / Stage 1 total 430.50",
+    "Before VAT 622.50 / VAT at 23% 143.18 / Stage 2 total 765.68",
+    "Before VAT 972.50 / VAT at 23% 223.68 / Total in euros 1196.18"
+      + " / The same areas in one stage 1036.28",
+  ]
 }
 
 test "the whole job's VAT is the sum of the stages', though 23% of its amount is 161.23" {

@@ -1,8 +1,8 @@
 // The cases that the restorer worked out by hand, on the example's rates.
+import ./case_helpers { at_once }
 import ./money { Price }
 import ./quote { Quote }
 import ./samples { rates_with, sample_rates }
-import ./case_helpers { at_once }
 
 fn Quote.area_totals(self) -> List<Price> { @areas.map(area => area.total) }
 
