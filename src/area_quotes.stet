@@ -1,7 +1,7 @@
 // Prices each work area of a panel.
 import ./areas { Area, Method, is_valid_area, starts_at_first, takes_in_neighbors }
 import ./ceiling
-import ./kiln { Replica }
+import ./kiln { Replica, made_and_fired }
 import ./money { Price }
 import ./panel { Panel, Position }
 import ./rates { Rates, follows_order }
@@ -50,15 +50,16 @@ pub spec fn replicas_charged(quoted: [AreaQuote], tile: Position) -> Int {
   quoted.sum(area => area.replicas.count(replica => replica.tile == tile))
 }
 
-// An area costs one setup, its treatments at her rates, and its replicas with their firing.
+// An area's setup, its treatments and its replicas with their firing, in cents.
+internal spec fn AreaQuote.sum_of_parts(self) -> Int {
+  @setup.units + @treatments.sum(line => line.amount.units) + made_and_fired(@replicas)
+}
+
+// An area's setup and treatments are at her rates, and its total is the sum of its parts.
 pub spec fn AreaQuote.adds_up(self, rates: Rates) -> Bool {
   @setup == (if @method is :lifted { rates.setup.lifted } else { rates.setup.in_place })
     and (every line in @treatments { is_at_her_rate(line, rates) })
-    and @total.units
-      == @setup.units
-        + @treatments.sum(line => line.amount.units)
-        + @replicas.sum(replica => replica.price.units)
-        + @replicas.sum(replica => replica.firing.units)
+    and @total.units == @sum_of_parts()
 }
 
 // An area pays only for its own tiles, and lists its treatments in the order of the rates.
@@ -202,8 +203,7 @@ fn price_one(
     0,
     ceiling.for_replica(rates),
   )
-  prove own_replicas.sum(it => it.price.units) + own_replicas.sum(it => it.firing.units)
-    <= area.tiles.size * ceiling.for_replica(rates)
+  prove made_and_fired(own_replicas) <= area.tiles.size * ceiling.for_replica(rates)
   total = total_of(setup, lines, own_replicas)
   AreaQuote {
     method: area.method,
@@ -223,14 +223,7 @@ internal fn AreaQuote.with_replicas(self, replicas: Map<Position, Replica>) -> A
   }
 
   claim if succeeds { result.has_its_share_of(replicas) }
-  claim if succeeds {
-    result.total.units
-      == @setup.units
-        + @treatments.sum(line => line.amount.units)
-        + result.replicas.sum(replica => replica.price.units)
-        + result.replicas.sum(replica => replica.firing.units)
-  }
-
+  claim if succeeds { result.total.units == result.sum_of_parts() }
   claim if succeeds {
     every tile: Position {
       result.replicas.count(replica => replica.tile == tile)

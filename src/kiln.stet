@@ -13,6 +13,11 @@ internal spec fn Replica.order(self) -> Order {
   Order { tile: @tile, pattern: @pattern, price: @price }
 }
 
+// What these replicas cost with their shares of the firing, in cents.
+pub spec fn made_and_fired(replicas: [Replica]) -> Int {
+  replicas.sum(replica => replica.price.units) + replicas.sum(replica => replica.firing.units)
+}
+
 pub spec fn places_for(loads: [Load], tile: Position) -> Int {
   loads.sum(load => load.replicas.count(replica => replica.tile == tile))
 }

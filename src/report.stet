@@ -4,7 +4,7 @@ part staged_report
 import unicode
 import ./area_quotes { AreaQuote }
 import ./color_trials { ColorTrial }
-import ./kiln { Load, Replica }
+import ./kiln { Load, Replica, made_and_fired }
 import ./minimums { TopUp, TreatmentMinimum }
 import ./money { Price }
 import ./panel { Panel, Position }
@@ -87,13 +87,6 @@ spec fn are_charges(rows: [Row]) -> Bool {
 
 spec fn are_items(rows: [Row]) -> Bool {
   every row in rows { row is :charge(_, _, _) | :made_earlier(_, _, _) }
-}
-
-spec fn parts_of(area: AreaQuote) -> Int {
-  area.setup.units
-    + area.treatments.sum(line => line.amount.units)
-    + area.replicas.sum(replica => replica.price.units)
-    + area.replicas.sum(replica => replica.firing.units)
 }
 
 spec fn raised_by(treatment_minimums: [TreatmentMinimum], job_minimum: TopUp?) -> Int {
@@ -183,17 +176,17 @@ fn rows_for(quote: Quote) -> List<Row> {
   claim has_vat_at(result, result.size - 2, quote.vat)
   claim if quote.vat.makes(quote.total) { shows_vat(result, quote.vat.percent) }
   claim charged(result)
-    == quote.areas.sum(area => parts_of(area))
+    == quote.areas.sum(area => area.sum_of_parts())
       + quote.color_trials.sum(trial => trial.price.units)
       + raised_by(quote.treatment_minimums, quote.job_minimum)
   claim totaled(result) == quote.areas.sum(area => area.total.units)
 
-  spec is_exact = every area in quote.areas { parts_of(area) == area.total.units }
+  spec is_exact = every area in quote.areas { area.sum_of_parts() == area.total.units }
   claim if is_exact { area_totals_add_up(result) }
 
   var rows = List<Row>()
   for index, area in quote.areas {
-    invariant charged(rows) == quote.areas[..index].sum(done => parts_of(done))
+    invariant charged(rows) == quote.areas[..index].sum(done => done.sum_of_parts())
     invariant totaled(rows) == quote.areas[..index].sum(done => done.total.units)
     invariant if is_exact { area_totals_add_up(rows) and charged(rows) == totaled(rows) }
     invariant have_no_vat_or_total(rows)
@@ -210,11 +203,11 @@ fn rows_for(quote: Quote) -> List<Row> {
 }
 
 fn area_rows(number: Int, area: AreaQuote, made_earlier: [MadeEarlier] = []) -> List<Row> {
-  claim charged(result) == parts_of(area)
+  claim charged(result) == area.sum_of_parts()
   claim result.has(:area_total(area.total))
   claim have_no_vat_or_total(result)
   claim totaled(result) == area.total.units
-  claim if parts_of(area) == area.total.units { area_totals_add_up(result) }
+  claim if area.sum_of_parts() == area.total.units { area_totals_add_up(result) }
 
   method = match area.method {
     :lifted => "lifted"
@@ -233,8 +226,7 @@ fn area_rows(number: Int, area: AreaQuote, made_earlier: [MadeEarlier] = []) -> 
 
 fn replica_rows(replicas: [Replica], made_earlier: [MadeEarlier] = []) -> List<Row> {
   claim are_items(result)
-  claim charged(result)
-    == replicas.sum(replica => replica.price.units) + replicas.sum(replica => replica.firing.units)
+  claim charged(result) == made_and_fired(replicas)
 
   var rows = pattern_rows(replicas)
   for it in made_earlier {

@@ -2,7 +2,9 @@
 import ./area_quotes { AreaQuote, are_numbered_by }
 import ./color_trials { ColorTrial }
 import ./division { Division, Work }
-import ./kiln { Load, Replica, fires_patterns_together, places_for, wastes_no_firing }
+import ./kiln {
+  Load, Replica, fires_patterns_together, made_and_fired, places_for, wastes_no_firing,
+}
 import ./minimums { TopUp, TreatmentMinimum, covers_shortfalls, total_shortfall }
 import ./money { Price }
 import ./panel { Position }
@@ -32,9 +34,7 @@ pub data MadeEarlier { pattern: Text, count: Int, stage: Int }
 // The replicas that a stage pays for, for an area of a later one.
 pub data MadeAhead { area: Int, replicas: List<Replica> }
 
-pub spec fn MadeAhead.cents(self) -> Int {
-  @replicas.sum(replica => replica.price.units) + @replicas.sum(replica => replica.firing.units)
-}
+pub spec fn MadeAhead.cents(self) -> Int { made_and_fired(@replicas) }
 
 pub spec fn Stage.replicas_charged(self, tile: Position) -> Int {
   @areas.sum(area => area.quote.replicas.count(replica => replica.tile == tile))

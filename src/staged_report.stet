@@ -2,7 +2,7 @@
 part of report
 
 spec fn charges_in(stage: Stage) -> Int {
-  stage.areas.sum(area => parts_of(area.quote))
+  stage.areas.sum(area => area.quote.sum_of_parts())
     + stage.made_ahead.sum(ahead => ahead.cents())
     + stage.color_trials.sum(trial => trial.price.units)
     + raised_by(stage.treatment_minimums, stage.job_minimum)
@@ -61,7 +61,7 @@ proof fn stage_charges_add_up(stage: Stage, rates: Rates) {
   require stage.adds_up(rates)
   claim charges_in(stage) == stage.vat.charged_on.units
 
-  sum_same(stage.areas, area => parts_of(area.quote), area => area.quote.total.units)
+  sum_same(stage.areas, area => area.quote.sum_of_parts(), area => area.quote.total.units)
 }
 
 pub fn staged_text(panel: Panel, quote: StagedQuote) -> Text {
@@ -101,7 +101,7 @@ fn stage_rows(number: Int, stage: Stage) -> List<Row> {
 
   var rows: List<Row> = [:heading("Stage {number}"), :blank]
   for at, area in stage.areas {
-    invariant charged(rows) == stage.areas[..at].sum(done => parts_of(done.quote))
+    invariant charged(rows) == stage.areas[..at].sum(done => done.quote.sum_of_parts())
     invariant have_no_vat_or_total(rows)
 
     rows.append(area_rows(area.number, area.quote, area.made_earlier))
@@ -109,7 +109,7 @@ fn stage_rows(number: Int, stage: Stage) -> List<Row> {
 
   for at, ahead in stage.made_ahead {
     invariant charged(rows)
-      == stage.areas.sum(area => parts_of(area.quote))
+      == stage.areas.sum(area => area.quote.sum_of_parts())
         + stage.made_ahead[..at].sum(done => done.cents())
     invariant have_no_vat_or_total(rows)
 
