@@ -4,10 +4,14 @@ import ./rates { Rates }
 import ./vat
 
 // The cost if each tile had every setup, treatment and replica, and a kiln load to itself, and the
-// job had every color trial and every treatment's minimum. The job's minimum and VAT come on top.
+// job had every color trial.
 pub spec fn for_job(panel: Panel, rates: Rates) -> Int {
-  charged = panel.tile_count() * for_tile(rates) + for_trials(rates) + for_minimums(rates)
-  before_vat = max(charged, rates.site_minimum.units)
+  for_visit(panel.tile_count() * for_tile(rates) + for_trials(rates), rates)
+}
+
+// The cost of this much work with every treatment's minimum, the job's minimum and VAT on top.
+pub spec fn for_visit(work: Int, rates: Rates) -> Int {
+  before_vat = max(work + for_minimums(rates), rates.site_minimum.units)
   before_vat + vat.due(before_vat, rates.vat_percent)
 }
 

@@ -27,6 +27,12 @@ pub spec fn total_shortfall(lines: [Line], rates: Rates) -> Int {
   rates.treatments.entry_list().sum(entry => shortfall(lines, rates, entry.key))
 }
 
+// What both kinds of minimum add to a visit, in cents.
+pub spec fn raised_by(treatment_minimums: [TreatmentMinimum], job_minimum: TopUp?) -> Int {
+  treatment_minimums.sum(minimum => minimum.top_up.amount.units)
+    + if job_minimum is some(top_up) { top_up.amount.units } else { 0 }
+}
+
 // Each treatment is topped up by just what it falls short.
 pub spec fn covers_shortfalls(minimums: [TreatmentMinimum], lines: [Line], rates: Rates) -> Bool {
   every name: Text {

@@ -6,12 +6,13 @@ import ./area_quotes {
 import ./ceiling
 import ./color_trials { ColorTrial, has_one_for_each_pattern }
 import ./kiln { Load, fires_patterns_together, places_for, wastes_no_firing }
-import ./minimums { TopUp, TreatmentMinimum, covers_shortfalls, total_shortfall }
+import ./minimums { TopUp, TreatmentMinimum }
 import ./money { Price, TooLarge }
 import ./panel { Panel, Position }
 import ./rates { Rates, follows_order }
 import ./replicas { needs_replica, prices_every_pattern }
 import ./vat { Vat }
+import ./visits { Bill }
 
 pub data Quote {
   areas: List<AreaQuote>,
@@ -55,35 +56,24 @@ spec fn Quote.fires_every_replica(self, rates: Rates) -> Bool {
     and (every index, load in @kiln_loads { load.is_paid_and_fits(index + 1, rates.kiln) })
 }
 
-// The amount before VAT is the sum of the parts that are shown, and it's raised only as far as her
-// minimum. The total is that and its VAT.
-internal spec fn Quote.adds_up(self, rates: Rates) -> Bool {
-  parts = @areas.sum(area => area.total.units)
-    + @color_trials.sum(trial => trial.price.units)
-    + @treatment_minimums.sum(minimum => minimum.top_up.amount.units)
-  raised_by = if @job_minimum is some(top_up) { top_up.amount.units } else { 0 }
+internal spec fn Quote.bill(self) -> Bill {
+  Bill {
+    treatment_minimums: @treatment_minimums,
+    job_minimum: @job_minimum,
+    vat: @vat,
+    total: @total,
+  }
+}
 
-  (every area in @areas { area.adds_up(rates) })
-    and @vat.is_added_to(parts + raised_by, rates.vat_percent, @total)
-    and @vat.charged_on.units
-      == if @areas.size == 0 { parts } else { max(parts, rates.site_minimum.units) }
+// The whole job is one visit, so nothing is made ahead.
+internal spec fn Quote.adds_up(self, rates: Rates) -> Bool {
+  @bill().adds_up(@areas, @color_trials, rates, made_ahead: 0)
 }
 
 // Color trials and treatments' minimums are in the order of the rates.
 spec fn Quote.is_in_her_order(self, rates: Rates) -> Bool {
   follows_order(@color_trials.map(trial => trial.pattern), rates.patterns.keys())
     and follows_order(@treatment_minimums.map(it => it.treatment), rates.treatments.keys())
-}
-
-// Each minimum says truly what her minimum is, and what was charged toward it.
-spec fn Quote.explains_minimums(self, rates: Rates) -> Bool {
-  lines = @areas.flat_map(area => area.treatments)
-  (every minimum in @treatment_minimums { minimum.shows_its_working(lines, rates) })
-    and if @job_minimum is some(top_up) {
-      top_up.raises(@vat.charged_on.units - top_up.amount.units, rates.site_minimum)
-    } else {
-      true
-    }
 }
 
 pub fn price(panel: Panel, rates: Rates) -> Quote {
@@ -101,14 +91,6 @@ pub fn price(panel: Panel, rates: Rates) -> Quote {
   claim if succeeds { fires_patterns_together(result.kiln_loads, rates.kiln) }
   claim if succeeds { wastes_no_firing(result.kiln_loads, rates.kiln) }
   claim if succeeds { has_one_for_each_pattern(result.color_trials, panel, rates) }
-  claim if succeeds {
-    covers_shortfalls(
-      result.treatment_minimums,
-      result.areas.flat_map(area => area.treatments),
-      rates,
-    )
-  }
-
   claim if succeeds { result.adds_up(rates) }
   claim if succeeds {
     every area in result.areas { area.has_own_treatments(rates) }
@@ -120,7 +102,7 @@ pub fn price(panel: Panel, rates: Rates) -> Quote {
   }
 
   claim if succeeds { result.is_in_her_order(rates) }
-  claim if succeeds { result.explains_minimums(rates) }
+  claim if succeeds { result.bill().explains_minimums(result.areas, rates) }
 
   // These say enough to show that one stage with every area costs the same.
   claim if succeeds {
@@ -136,11 +118,6 @@ pub fn price(panel: Panel, rates: Rates) -> Quote {
     every area in result.areas { area.has_its_share_of(kiln.by_tile(result.kiln_loads)) }
   }
 
-  claim if succeeds {
-    result.treatment_minimums.sum(it => it.top_up.amount.units)
-      == total_shortfall(result.areas.flat_map(area => area.treatments), rates)
-  }
-
   if rates.unpriced_step() is some(name) { fail UnpricedStep { name } }
 
   orders = replicas.orders(panel, rates)
@@ -152,27 +129,17 @@ pub fn price(panel: Panel, rates: Rates) -> Quote {
     every replica in area.replicas { orders.has(replica.order()) }
   }
 
-  proof area_quotes.treatments_are_within_totals(areas, rates)
   proof color_trials.orders_cover_patterns(orders, panel, rates)
   trials = color_trials.for_orders(orders, rates)
-  treatment_minimums = minimums.for_treatments(areas.flat_map(area => area.treatments), rates)
-  charged = money.total([
-    money.total(areas.map(area => area.total)),
-    money.total(trials.map(trial => trial.price)),
-    money.total(treatment_minimums.map(minimum => minimum.top_up.amount)),
-  ])
-
-  // A sound panel needs no visit, so it has no minimum.
-  job_minimum = if areas.is_empty() { none } else { minimums.top_up(charged, rates.site_minimum) }
-  tax = vat.on(job_minimum?.minimum else charged, rates.vat_percent)
+  bill = visits.add_up(areas, trials, rates)
   Quote {
     areas,
     kiln_loads,
     color_trials: trials,
-    treatment_minimums,
-    job_minimum,
-    vat: tax,
-    total: vat.total(tax),
+    treatment_minimums: bill.treatment_minimums,
+    job_minimum: bill.job_minimum,
+    vat: bill.vat,
+    total: bill.total,
   }
 }
 

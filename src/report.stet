@@ -5,7 +5,7 @@ import unicode
 import ./area_quotes { AreaQuote }
 import ./color_trials { ColorTrial }
 import ./kiln { Load, Replica, made_and_fired }
-import ./minimums { TopUp, TreatmentMinimum }
+import ./minimums { TopUp, TreatmentMinimum, raised_by }
 import ./money { Price }
 import ./panel { Panel, Position }
 import ./quote { Quote }
@@ -87,11 +87,6 @@ spec fn are_charges(rows: [Row]) -> Bool {
 
 spec fn are_items(rows: [Row]) -> Bool {
   every row in rows { row is :charge(_, _, _) | :made_earlier(_, _, _) }
-}
-
-spec fn raised_by(treatment_minimums: [TreatmentMinimum], job_minimum: TopUp?) -> Int {
-  treatment_minimums.sum(minimum => minimum.top_up.amount.units)
-    + if job_minimum is some(top_up) { top_up.amount.units } else { 0 }
 }
 
 // The charges that are listed add up to the total, with its VAT, and each area's to its own total.

@@ -5,11 +5,12 @@ import ./division { Division, Work }
 import ./kiln {
   Load, Replica, fires_patterns_together, made_and_fired, places_for, wastes_no_firing,
 }
-import ./minimums { TopUp, TreatmentMinimum, covers_shortfalls, total_shortfall }
+import ./minimums { TopUp, TreatmentMinimum }
 import ./money { Price }
 import ./panel { Position }
 import ./rates { Rates }
 import ./vat { Vat }
+import ./visits { Bill }
 
 pub data Stage {
   areas: List<StagedArea>,
@@ -67,26 +68,18 @@ pub spec fn Stage.has_ordinary_work(self, ordinary: [AreaQuote]) -> Bool {
   }
 }
 
-// The amount before VAT is the sum of the parts that are shown, and each minimum adds just what
-// this stage is short of it. The total is that and its VAT.
-pub spec fn Stage.adds_up(self, rates: Rates) -> Bool {
-  parts = @areas.sum(area => area.quote.total.units)
-    + @made_ahead.sum(ahead => ahead.cents())
-    + @color_trials.sum(trial => trial.price.units)
-    + @treatment_minimums.sum(minimum => minimum.top_up.amount.units)
-  raised_by = if @job_minimum is some(top_up) { top_up.amount.units } else { 0 }
+internal spec fn Stage.bill(self) -> Bill {
+  Bill {
+    treatment_minimums: @treatment_minimums,
+    job_minimum: @job_minimum,
+    vat: @vat,
+    total: @total,
+  }
+}
 
-  (every area in @areas { area.quote.adds_up(rates) })
-    and covers_shortfalls(
-      @treatment_minimums,
-      @areas.flat_map(area => area.quote.treatments),
-      rates,
-    )
-    and @treatment_minimums.sum(it => it.top_up.amount.units)
-      == total_shortfall(@areas.flat_map(area => area.quote.treatments), rates)
-    and @vat.is_added_to(parts + raised_by, rates.vat_percent, @total)
-    and @vat.charged_on.units
-      == if @areas.size == 0 { parts } else { max(parts, rates.site_minimum.units) }
+pub spec fn Stage.adds_up(self, rates: Rates) -> Bool {
+  made_ahead = @made_ahead.sum(ahead => ahead.cents())
+  @bill().adds_up(@areas.map(area => area.quote), @color_trials, rates, made_ahead)
 }
 
 // Whether a stage has just these areas and trials, and fires just these orders, by the kiln's
@@ -149,32 +142,23 @@ pub fn price(
 
   work = division.stages[stage - 1]
   kiln_loads = kiln.plan(work.orders, rates.kiln, fired_before)
-  areas = own_areas(stage, work.areas, ordinary, kiln.by_tile(kiln_loads), division.made_in)
+  quotes = quote_areas(work.areas, ordinary, kiln.by_tile(kiln_loads))
   made_ahead = for_other_areas(kiln_loads, work.areas, division.area_of)
   prove every tile: Position {
     work.areas.sum(number => ordinary[number - 1].tiles.count_of(tile))
       == if division.area_of.get(tile) is some(number) { work.areas.count_of(number) } else { 0 }
   }
 
-  treatment_minimums = minimums.for_treatments(areas.flat_map(area => area.quote.treatments), rates)
-  charged = money.total([
-    money.total(areas.map(area => area.quote.total)),
-    cost_of(made_ahead),
-    money.total(work.trials.map(trial => trial.price)),
-    money.total(treatment_minimums.map(minimum => minimum.top_up.amount)),
-  ])
-
-  job_minimum = if areas.is_empty() { none } else { minimums.top_up(charged, rates.site_minimum) }
-  tax = vat.on(job_minimum?.minimum else charged, rates.vat_percent)
+  bill = visits.add_up(quotes, work.trials, rates, cost_of(made_ahead))
   Stage {
-    areas,
+    areas: staged_areas(stage, work.areas, quotes, ordinary, division.made_in),
     made_ahead,
     kiln_loads,
     color_trials: work.trials,
-    treatment_minimums,
-    job_minimum,
-    vat: tax,
-    total: vat.total(tax),
+    treatment_minimums: bill.treatment_minimums,
+    job_minimum: bill.job_minimum,
+    vat: bill.vat,
+    total: bill.total,
   }
 }
 
@@ -221,25 +205,23 @@ fn cost_of(made_ahead: [MadeAhead]) -> Price {
   cost
 }
 
-fn own_areas(
-  stage: Int,
+// Prices the areas that have these numbers, with only the replicas that their stage has fired.
+fn quote_areas(
   numbers: [Int],
   ordinary: [AreaQuote],
   fired: Map<Position, Replica>,
-  made_in: Map<Text, Int>,
-) -> List<StagedArea> {
+) -> List<AreaQuote> {
   proved require every number in numbers { 1 <= number <= ordinary.size }
   proved require every tile, replica in fired { replica.tile == tile }
-  claim if succeeds { result.map(area => area.number) == numbers }
   claim if succeeds {
-    every area in result {
-      ordinary[area.number - 1].with_replicas(fired) returns own and area.quote == own
+    result.size == numbers.size and every index, area in result {
+      ordinary[numbers[index] - 1].with_replicas(fired) returns own and area == own
     }
   }
 
   claim if succeeds {
     every tile: Position {
-      result.sum(area => area.quote.replicas.count(replica => replica.tile == tile))
+      area_quotes.replicas_charged(result, tile)
         == if fired.has(tile) {
           numbers.sum(number => ordinary[number - 1].tiles.count_of(tile))
         } else {
@@ -248,11 +230,29 @@ fn own_areas(
     }
   }
 
+  var quotes = List<AreaQuote>()
+  for number in numbers { quotes.push(ordinary[number - 1].with_replicas(fired)) }
+  quotes
+}
+
+// Gives each area's quote its number, and says which of its replicas earlier stages made.
+fn staged_areas(
+  stage: Int,
+  numbers: [Int],
+  take quotes: List<AreaQuote>,
+  ordinary: [AreaQuote],
+  made_in: Map<Text, Int>,
+) -> List<StagedArea> {
+  proved require quotes.size == numbers.size,
+    every number in numbers { 1 <= number <= ordinary.size }
+  claim result.map(area => area.number) == numbers
+  claim result.map(area => area.quote) == old quotes
+
   var areas = List<StagedArea>()
-  for number in numbers {
-    area = ordinary[number - 1]
-    made_earlier = made_before(stage, area.replicas, made_in)
-    areas.push(StagedArea { number, quote: area.with_replicas(fired), made_earlier })
+  for index, quote in take quotes {
+    number = numbers[index]
+    made_earlier = made_before(stage, ordinary[number - 1].replicas, made_in)
+    areas.push(StagedArea { number, quote, made_earlier })
   }
 
   areas

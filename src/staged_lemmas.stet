@@ -4,8 +4,6 @@ part of staged_quote
 // Whether these are the panel's ordinary quote and its orders, as far as the stages rely on that.
 spec fn is_whole_job(ordinary: Quote, orders: [Order], panel: Panel, rates: Rates) -> Bool {
   ordinary.adds_up(rates)
-    and ordinary.treatment_minimums.sum(it => it.top_up.amount.units)
-      == total_shortfall(ordinary.areas.flat_map(area => area.treatments), rates)
     and (every tile: Position {
       ordinary.areas.sum(area => area.tiles.count_of(tile))
         == if panel.at(tile).needs_work() { 1 } else { 0 }
@@ -341,17 +339,6 @@ proof fn costs_the_same_at_once(job: Job, stage: Stage, fired: Map<Position, Rep
   prove every ahead in stage.made_ahead { work.areas[ahead.area - 1] == ahead.area }
   prove stage.made_ahead.size == 0
   prove quoted == job.ordinary.areas
-  have_the_same_lines(stage.areas, job.ordinary.areas)
-}
-
-proof fn have_the_same_lines(staged: [StagedArea], ordinary: [AreaQuote]) {
-  require staged.size == ordinary.size,
-    every index, area in staged { area.quote.treatments == ordinary[index].treatments }
-  claim staged.flat_map(area => area.quote.treatments) == ordinary.flat_map(area => area.treatments)
-
-  if staged.size > 0 {
-    have_the_same_lines(staged[..staged.size - 1], ordinary[..staged.size - 1])
-  }
 }
 
 proof fn totals_are_with_vat(stages: [Stage]) {

@@ -5,14 +5,13 @@ import ./area_quotes { AreaQuote, are_numbered_by }
 import ./color_trials { has_one_for_each_pattern }
 import ./division { Division, Work, are_first_stages, stage_at }
 import ./kiln { Replica, fires_patterns_together, places_for, wastes_no_firing }
-import ./minimums { total_shortfall }
 import ./money { Price, TooLarge }
 import ./panel { Panel, Position }
 import ./quote { Quote }
 import ./rates { Rates }
 import ./replicas { Order, is_marked_for, needs_replica }
 import ./schedule { BadStage, Choice, Schedule, are_valid, asks_for }
-import ./stage_quotes { Stage, StagedArea, is_sound }
+import ./stage_quotes { Stage, is_sound }
 import ./vat { Vat }
 
 pub data StagedQuote {
