@@ -70,9 +70,13 @@ spec fn shows_vat(rows: [Row], percent: Percent) -> Bool {
   }
 }
 
-// Whether the row at this place gives this VAT, unless its rate is 0.
-spec fn has_vat_at(rows: [Row], at: Int, tax: Vat) -> Bool {
-  tax.percent == 0 or rows.get(at) == :vat(tax.percent, tax.amount)
+// Whether the rows end with these last ones, and have this VAT just above them unless its rate
+// is 0.
+spec fn ends_with_vat_and(rows: [Row], tax: Vat, last: [Row]) -> Bool {
+  start = rows.size - last.size
+  start >= 0
+    and rows[start..] == last
+    and (tax.percent == 0 or rows.get(start - 1) == :vat(tax.percent, tax.amount))
 }
 
 spec fn have_no_vat_or_total(rows: [Row]) -> Bool {
@@ -98,7 +102,8 @@ pub proof fn listed_charges_add_up(panel: Panel, rates: Rates) {
   }
 
   claim if quote.price(panel, rates) returns priced and rows_for(priced) returns rows {
-    shows_vat(rows, rates.vat_percent) and has_vat_at(rows, rows.size - 2, priced.vat)
+    shows_vat(rows, rates.vat_percent)
+      and ends_with_vat_and(rows, priced.vat, [:total(priced.total)])
   }
 
   claim if quote.price(panel, rates) returns priced and rows_for(priced) returns rows {
@@ -167,8 +172,7 @@ fn Row.description(self) -> Str {
 }
 
 fn rows_for(quote: Quote) -> List<Row> {
-  claim result.last() == :total(quote.total)
-  claim has_vat_at(result, result.size - 2, quote.vat)
+  claim ends_with_vat_and(result, quote.vat, [:total(quote.total)])
   claim if quote.vat.makes(quote.total) { shows_vat(result, quote.vat.percent) }
   claim charged(result)
     == quote.areas.sum(area => area.sum_of_parts())
@@ -189,12 +193,44 @@ fn rows_for(quote: Quote) -> List<Row> {
     rows.append(area_rows(index + 1, area))
   }
 
-  rows.append(section("Color trials", trial_rows(quote.color_trials)))
-  rows.append(section("Site minimums", minimum_rows(quote.treatment_minimums, quote.job_minimum)))
-  prove have_no_vat_or_total(rows)
-  rows.append(vat_rows(quote.vat))
-  rows.push(:total(quote.total))
+  add_closing_rows(
+    edit rows,
+    quote.color_trials,
+    quote.treatment_minimums,
+    quote.job_minimum,
+    quote.vat,
+    :total(quote.total),
+  )
   rows
+}
+
+// Ends a visit, whether it's the whole job or a stage, with what follows its areas.
+fn add_closing_rows(
+  edit rows: List<Row>,
+  trials: [ColorTrial],
+  treatment_minimums: [TreatmentMinimum],
+  job_minimum: TopUp?,
+  tax: Vat,
+  take total: Row,
+) {
+  proved require have_no_vat_or_total(rows), total_in(total) is not none
+  claim ends_with_vat_and(rows, tax, [old total])
+  claim if total_in(old total) is some(amount) and tax.makes(amount) {
+    shows_vat(rows, tax.percent)
+  }
+
+  claim charged(rows)
+    == charged(old rows)
+      + trials.sum(trial => trial.price.units)
+      + raised_by(treatment_minimums, job_minimum)
+  claim totaled(rows) == totaled(old rows)
+  claim if area_totals_add_up(old rows) { area_totals_add_up(rows) }
+
+  rows.append(section("Color trials", trial_rows(trials)))
+  rows.append(section("Site minimums", minimum_rows(treatment_minimums, job_minimum)))
+  prove have_no_vat_or_total(rows)
+  rows.append(vat_rows(tax))
+  rows.push(total)
 }
 
 fn area_rows(number: Int, area: AreaQuote, made_earlier: [MadeEarlier] = []) -> List<Row> {

@@ -47,12 +47,17 @@ pub proof fn staged_charges_add_up(panel: Panel, rates: Rates, choices: [Choice]
 pub proof fn staged_vat_is_shown(panel: Panel, rates: Rates, choices: [Choice]) {
   claim if staged_quote.price(panel, rates, choices) returns priced
       and staged_rows(priced) returns rows {
-    shows_vat(rows, rates.vat_percent) and has_vat_at(rows, rows.size - 3, priced.vat)
+    shows_vat(rows, rates.vat_percent) and ends_with_vat_and(rows, priced.vat, [
+      :total(priced.total),
+      :in_one_stage(priced.in_one_stage),
+    ])
   }
 
   claim if staged_quote.price(panel, rates, choices) returns priced {
     every index, stage in priced.stages {
-      if stage_rows(index + 1, stage) returns rows { has_vat_at(rows, rows.size - 3, stage.vat) }
+      if stage_rows(index + 1, stage) returns rows {
+        ends_with_vat_and(rows, stage.vat, [:stage_total(index + 1, stage.total), :blank])
+      }
     }
   }
 }
@@ -72,7 +77,10 @@ pub fn staged_text(panel: Panel, quote: StagedQuote) -> Text {
 fn staged_rows(quote: StagedQuote) -> List<Row> {
   claim charged(result) == quote.stages.sum(stage => charges_in(stage))
   claim result.has(:total(quote.total))
-  claim has_vat_at(result, result.size - 3, quote.vat)
+  claim ends_with_vat_and(result, quote.vat, [
+    :total(quote.total),
+    :in_one_stage(quote.in_one_stage),
+  ])
 
   spec is_exact = quote.vat.makes(quote.total) and every stage in quote.stages {
     stage.vat.makes(stage.total) and stage.vat.percent == quote.vat.percent
@@ -96,7 +104,7 @@ fn staged_rows(quote: StagedQuote) -> List<Row> {
 fn stage_rows(number: Int, stage: Stage) -> List<Row> {
   claim charged(result) == charges_in(stage)
   claim result.has(:stage_total(number, stage.total))
-  claim has_vat_at(result, result.size - 3, stage.vat)
+  claim ends_with_vat_and(result, stage.vat, [:stage_total(number, stage.total), :blank])
   claim if stage.vat.makes(stage.total) { shows_vat(result, stage.vat.percent) }
 
   var rows: List<Row> = [:heading("Stage {number}"), :blank]
@@ -116,11 +124,14 @@ fn stage_rows(number: Int, stage: Stage) -> List<Row> {
     rows.append(section("Made ahead for area {ahead.area}", replica_rows(ahead.replicas)))
   }
 
-  rows.append(section("Color trials", trial_rows(stage.color_trials)))
-  rows.append(section("Site minimums", minimum_rows(stage.treatment_minimums, stage.job_minimum)))
-  prove have_no_vat_or_total(rows)
-  rows.append(vat_rows(stage.vat))
-  rows.push(:stage_total(number, stage.total))
+  add_closing_rows(
+    edit rows,
+    stage.color_trials,
+    stage.treatment_minimums,
+    stage.job_minimum,
+    stage.vat,
+    :stage_total(number, stage.total),
+  )
   rows.push(:blank)
   rows
 }
