@@ -120,7 +120,7 @@ pub proof fn listed_charges_add_up(panel: Panel, rates: Rates) {
 }
 
 pub fn text(panel: Panel, quote: Quote) -> Text {
-  loads = loading_list(load_rows(quote.kiln_loads, 0, "above"))
+  loads = loading_list(load_rows(quote.kiln_loads, "above"))
   "Work areas\n{plan(panel, quote.areas)}\n{table_of(rows_for(quote))}{loads}"
 }
 
@@ -160,14 +160,6 @@ fn Row.cells(self) -> List<Text> {
     :stage_total(stage, amount) => ["Stage {stage} total", "", "{amount}"]
     :total(amount) => ["Total in euros", "", "{amount}"]
     :in_one_stage(amount) => ["The same areas in one stage", "", "{amount}"]
-  }
-}
-
-fn Row.description(self) -> Str {
-  if self is :charge(description, _, _) | :made_earlier(description, _, _) {
-    description
-  } else {
-    ""
   }
 }
 
@@ -250,38 +242,47 @@ fn area_rows(number: Int, area: AreaQuote, made_earlier: [MadeEarlier] = []) -> 
     items.push(:charge(line.treatment, "{line.tiles.size} x {line.per_tile}", line.amount))
   }
 
-  items.extend(replica_rows(area.replicas, made_earlier))
+  items.append(replica_rows(area.replicas, made_earlier))
   items.push(:area_total(area.total))
   section("Area {number}: {area.tiles.size.with_noun("tile", "tiles")} {method}", items)
 }
 
+// Lists the patterns by name, whichever stage made them, and then the shares of loads by number.
 fn replica_rows(replicas: [Replica], made_earlier: [MadeEarlier] = []) -> List<Row> {
   claim are_items(result)
   claim charged(result) == made_and_fired(replicas)
 
-  var rows = pattern_rows(replicas)
+  var patterns = pattern_rows(replicas)
   for it in made_earlier {
-    rows.push(:made_earlier("replica of {it.pattern}", it.count, it.stage))
+    patterns.push(PatternRow {
+      pattern: it.pattern,
+      row: :made_earlier("replica of {it.pattern}", it.count, it.stage),
+    })
   }
 
-  rows.sort_by(row => row.description())
-  rows + firing_rows(replicas.sorted_by(replica => replica.load))
+  patterns.sort_by(it => it.pattern[..])
+  var rows = patterns.map(it => it.row)
+  rows.append(firing_rows(replicas.sorted_by(replica => replica.load)))
+  rows
 }
 
-fn pattern_rows(replicas: [Replica]) -> List<Row> {
-  claim are_charges(result)
-  claim charged(result) == replicas.sum(replica => replica.price.units)
+data PatternRow { pattern: Text, row: Row }
+
+fn pattern_rows(replicas: [Replica]) -> List<PatternRow> {
+  claim are_charges(result.map(it => it.row))
+  claim charged(result.map(it => it.row)) == replicas.sum(replica => replica.price.units)
 
   groups = replicas.group_by(replica => replica.pattern)
   proof sum_by_groups(replicas, replica => replica.pattern, groups, replica => replica.price.units)
-  var rows = List<Row>()
+  var rows = List<PatternRow>()
   for pattern, group in groups {
-    invariant charged(rows)
+    invariant charged(rows.map(it => it.row))
         + _rest.entry_list().sum(it => it.value.sum(replica => replica.price.units))
       == replicas.sum(replica => replica.price.units)
 
     amount = subtotal(group.map(replica => replica.price))
-    rows.push(:charge("replica of {pattern}", "{group.size} x {group[0].price}", amount))
+    row = Row.charge("replica of {pattern}", "{group.size} x {group[0].price}", amount)
+    rows.push(PatternRow { pattern, row })
   }
 
   rows
@@ -339,10 +340,10 @@ fn loading_list(rows: [List<Text>]) -> Text {
 }
 
 // Says what goes into each firing, and where in the quote it's paid for.
-fn load_rows(loads: [Load], fired_before: Size, where_paid: Str) -> List<List<Text>> {
+fn load_rows(loads: [Load], where_paid: Str) -> List<List<Text>> {
   var rows = List<List<Text>>()
-  for index, load in loads {
-    rows.push(["Kiln load {fired_before + index + 1}: {load.price}, included {where_paid}"])
+  for load in loads {
+    rows.push(["Kiln load {load.number()}: {load.price}, included {where_paid}"])
     for pattern, group in load.replicas.group_by(replica => replica.pattern) {
       rows.push(["  {pattern}: {group.map(replica => "{replica.tile}").join(" ")}"])
     }
@@ -351,15 +352,16 @@ fn load_rows(loads: [Load], fired_before: Size, where_paid: Str) -> List<List<Te
   rows
 }
 
-fn section(heading: Text, items: List<Row>) -> List<Row> {
-  claim charged(result) == charged(items)
-  claim every row in items { result.has(row) }
-  claim result == if items.size == 0 { [] } else { [Row.heading(heading)] + items + [Row.blank] }
+fn section(heading: Text, take items: List<Row>) -> List<Row> {
+  claim charged(result) == charged(old items)
+  claim every row in old items { result.has(row) }
+  claim result
+    == if (old items).size == 0 { [] } else { [Row.heading(heading)] + old items + [Row.blank] }
 
   if items.is_empty() { return [] }
 
   var rows: List<Row> = [:heading(heading)]
-  rows.extend(items)
+  rows.append(items)
   rows.push(:blank)
   rows
 }

@@ -143,10 +143,9 @@ fn left_out(areas: [Int]) -> Text {
 }
 
 fn staged_loading_list(stages: [Stage]) -> Text {
-  var rows = List<List<Text>>(), fired: Size = 0
+  var rows = List<List<Text>>()
   for index, stage in stages {
-    rows.append(load_rows(stage.kiln_loads, fired, "in stage {index + 1}"))
-    fired += stage.kiln_loads.size
+    rows.append(load_rows(stage.kiln_loads, "in stage {index + 1}"))
   }
 
   loading_list(rows)
