@@ -1,4 +1,4 @@
-// Prices one stage of the work, which is a separate visit.
+// Prices each stage of the work, once it has been divided. A stage is a separate visit.
 import ./area_quotes { AreaQuote, are_numbered_by }
 import ./color_trials { ColorTrial }
 import ./division { Division, Work }
@@ -62,9 +62,10 @@ pub spec fn Stage.fires_what_it_charges(self, rates: Rates, fired_before: Int) -
 }
 
 // Each area has the setup and treatments that it has in the ordinary quote.
-pub spec fn Stage.has_ordinary_work(self, ordinary: [AreaQuote]) -> Bool {
+pub spec fn Stage.has_ordinary_work(self, ordinary_areas: [AreaQuote]) -> Bool {
   every area in @areas {
-    1 <= area.number <= ordinary.size and area.quote.has_work_of(ordinary[area.number - 1])
+    1 <= area.number <= ordinary_areas.size
+      and area.quote.has_work_of(ordinary_areas[area.number - 1])
   }
 }
 
@@ -98,7 +99,7 @@ internal spec fn Stage.carries_out(self, work: Work, rates: Rates) -> Bool {
 }
 
 // Whether the work names each of its areas and replicas once, and each replica is for some area.
-pub spec fn is_sound(work: Work, area_of: Map<Position, Int>, area_count: Int) -> Bool {
+pub spec fn is_well_formed(work: Work, area_of: Map<Position, Int>, area_count: Int) -> Bool {
   (every number in work.areas { 1 <= number <= area_count })
     and (every number: Int { work.areas.count_of(number) <= 1 })
     and (every tile: Position {
@@ -106,27 +107,67 @@ pub spec fn is_sound(work: Work, area_of: Map<Position, Int>, area_count: Int) -
     })
 }
 
-// `ordinary` has all the areas of the ordinary quote.
-pub fn price(
+// What pricing a stage relies on.
+pub spec fn can_be_priced(divided: Division, ordinary_areas: [AreaQuote], rates: Rates) -> Bool {
+  (every work in divided.stages { is_well_formed(work, divided.area_of, ordinary_areas.size) })
+    and divided.stages.sum(work => work.orders.size) <= Size.max_items()
+    and are_numbered_by(ordinary_areas, divided.area_of)
+    and every area in ordinary_areas { area.adds_up(rates) }
+}
+
+// Whether each stage is the price of its own work, after the loads of the stages before it.
+pub spec fn are_priced_in_turn(
+  stages: [Stage],
+  divided: Division,
+  ordinary_areas: [AreaQuote],
+  rates: Rates,
+) -> Bool {
+  can_be_priced(divided, ordinary_areas, rates)
+    and stages.size <= divided.stages.size
+    and every index, stage in stages {
+      Size.of(stages[..index].sum(done => done.kiln_loads.size)) is some(fired)
+        and price_one(index + 1, divided, ordinary_areas, rates, fired) returns _
+        and price_one(index + 1, divided, ordinary_areas, rates, fired) == stage
+    }
+}
+
+// The stages go in turn, since the numbers of their loads run on.
+pub fn price_all(divided: Division, ordinary_areas: [AreaQuote], rates: Rates) -> List<Stage> {
+  proved require can_be_priced(divided, ordinary_areas, rates)
+  claim if succeeds {
+    result.size == divided.stages.size
+      and are_priced_in_turn(result, divided, ordinary_areas, rates)
+  }
+
+  var stages = List<Stage>(), fired: Size = 0
+  for index in 0..divided.stages.size {
+    invariant stages.size == index and fired == stages.sum(done => done.kiln_loads.size)
+    invariant fired <= divided.stages[..index].sum(work => work.orders.size)
+
+    stage = price_one(index + 1, divided, ordinary_areas, rates, fired)
+    fired += stage.kiln_loads.size
+    stages.push(stage)
+  }
+
+  stages
+}
+
+pub fn price_one(
   stage: Int,
-  division: Division,
-  ordinary: [AreaQuote],
+  divided: Division,
+  ordinary_areas: [AreaQuote],
   rates: Rates,
   fired_before: Size,
 ) -> Stage {
-  proved require 1 <= stage <= division.stages.size
-  spec given = division.stages[stage - 1]
-  proved require is_sound(given, division.area_of, ordinary.size),
-    are_numbered_by(ordinary, division.area_of)
-  proved require every area in ordinary { area.adds_up(rates) }
+  proved require can_be_priced(divided, ordinary_areas, rates), 1 <= stage <= divided.stages.size
 
+  spec given = divided.stages[stage - 1]
   claim if succeeds { result.carries_out(given, rates) }
-
   claim if succeeds {
     result.kiln_loads == kiln.plan(given.orders, rates.kiln, fired_before)
   }
 
-  claim if succeeds { result.has_ordinary_work(ordinary) }
+  claim if succeeds { result.has_ordinary_work(ordinary_areas) }
   claim if succeeds { result.fires_what_it_charges(rates, fired_before) }
   claim if succeeds { result.adds_up(rates) }
   claim if succeeds { result.kiln_loads.size <= given.orders.size }
@@ -136,22 +177,29 @@ pub fn price(
 
   claim if succeeds {
     every ahead in result.made_ahead {
-      1 <= ahead.area <= ordinary.size and not given.areas.has(ahead.area)
+      1 <= ahead.area <= ordinary_areas.size and not given.areas.has(ahead.area)
     }
   }
 
-  work = division.stages[stage - 1]
+  work = divided.stages[stage - 1]
+  prove is_well_formed(work, divided.area_of, ordinary_areas.size)
   kiln_loads = kiln.plan(work.orders, rates.kiln, fired_before)
-  quotes = quote_areas(work.areas, ordinary, kiln.by_tile(kiln_loads))
-  made_ahead = for_other_areas(kiln_loads, work.areas, division.area_of)
+  quotes = quote_areas(work.areas, ordinary_areas, kiln.by_tile(kiln_loads))
+  made_ahead = for_other_areas(kiln_loads, work.areas, divided.area_of)
   prove every tile: Position {
-    work.areas.sum(number => ordinary[number - 1].tiles.count_of(tile))
-      == if division.area_of.get(tile) is some(number) { work.areas.count_of(number) } else { 0 }
+    work.areas.sum(number => ordinary_areas[number - 1].tiles.count_of(tile))
+      == if divided.area_of.get(tile) is some(number) { work.areas.count_of(number) } else { 0 }
+  }
+
+  prove every tile: Position {
+    area_quotes.replicas_charged(quotes, tile)
+        + made_ahead.sum(ahead => ahead.replicas.count(replica => replica.tile == tile))
+      == places_for(kiln_loads, tile)
   }
 
   bill = visits.add_up(quotes, work.trials, rates, cost_of(made_ahead))
   Stage {
-    areas: staged_areas(stage, work.areas, quotes, ordinary, division.made_in),
+    areas: staged_areas(stage, work.areas, quotes, ordinary_areas, divided.made_in),
     made_ahead,
     kiln_loads,
     color_trials: work.trials,
@@ -169,23 +217,16 @@ internal spec fn Stage.only_adds_vat_to(self, plain: Stage) -> Bool {
 
 pub proof fn vat_changes_no_charge(
   stage: Int,
-  division: Division,
-  ordinary: [AreaQuote],
+  divided: Division,
+  ordinary_areas: [AreaQuote],
   rates: Rates,
   fired_before: Size,
 ) {
-  require 1 <= stage <= division.stages.size
-  require is_sound(division.stages[stage - 1], division.area_of, ordinary.size),
-    are_numbered_by(ordinary, division.area_of)
-  require every area in ordinary { area.adds_up(rates) }
-  claim if price(stage, division, ordinary, rates, fired_before) returns priced
-      and price(
-        stage,
-        division,
-        ordinary,
-        Rates { ..rates, vat_percent: 0 },
-        fired_before,
-      ) returns plain {
+  require can_be_priced(divided, ordinary_areas, rates), 1 <= stage <= divided.stages.size
+
+  spec untaxed = Rates { ..rates, vat_percent: 0 }
+  claim if price_one(stage, divided, ordinary_areas, rates, fired_before) returns priced
+      and price_one(stage, divided, ordinary_areas, untaxed, fired_before) returns plain {
     priced.only_adds_vat_to(plain)
   }
 }
@@ -208,14 +249,14 @@ fn cost_of(made_ahead: [MadeAhead]) -> Price {
 // Prices the areas that have these numbers, with only the replicas that their stage has fired.
 fn quote_areas(
   numbers: [Int],
-  ordinary: [AreaQuote],
+  ordinary_areas: [AreaQuote],
   fired: Map<Position, Replica>,
 ) -> List<AreaQuote> {
-  proved require every number in numbers { 1 <= number <= ordinary.size }
+  proved require every number in numbers { 1 <= number <= ordinary_areas.size }
   proved require every tile, replica in fired { replica.tile == tile }
   claim if succeeds {
     result.size == numbers.size and every index, area in result {
-      ordinary[numbers[index] - 1].with_replicas(fired) returns own and area == own
+      ordinary_areas[numbers[index] - 1].with_replicas(fired) returns own and area == own
     }
   }
 
@@ -223,7 +264,7 @@ fn quote_areas(
     every tile: Position {
       area_quotes.replicas_charged(result, tile)
         == if fired.has(tile) {
-          numbers.sum(number => ordinary[number - 1].tiles.count_of(tile))
+          numbers.sum(number => ordinary_areas[number - 1].tiles.count_of(tile))
         } else {
           0
         }
@@ -231,7 +272,7 @@ fn quote_areas(
   }
 
   var quotes = List<AreaQuote>()
-  for number in numbers { quotes.push(ordinary[number - 1].with_replicas(fired)) }
+  for number in numbers { quotes.push(ordinary_areas[number - 1].with_replicas(fired)) }
   quotes
 }
 
@@ -240,18 +281,18 @@ fn staged_areas(
   stage: Int,
   numbers: [Int],
   take quotes: List<AreaQuote>,
-  ordinary: [AreaQuote],
+  ordinary_areas: [AreaQuote],
   made_in: Map<Text, Int>,
 ) -> List<StagedArea> {
   proved require quotes.size == numbers.size,
-    every number in numbers { 1 <= number <= ordinary.size }
+    every number in numbers { 1 <= number <= ordinary_areas.size }
   claim result.map(area => area.number) == numbers
   claim result.map(area => area.quote) == old quotes
 
   var areas = List<StagedArea>()
   for index, quote in take quotes {
     number = numbers[index]
-    made_earlier = made_before(stage, ordinary[number - 1].replicas, made_in)
+    made_earlier = made_before(stage, ordinary_areas[number - 1].replicas, made_in)
     areas.push(StagedArea { number, quote, made_earlier })
   }
 

@@ -10,6 +10,11 @@ spec fn is_whole_job(ordinary: Quote, orders: [Order], panel: Panel, rates: Rate
     })
     and has_one_for_each_pattern(ordinary.color_trials, panel, rates)
     and are_all_orders(orders, panel, rates)
+    and orders.size <= Size.max_items()
+    and kiln.plan(orders, rates.kiln) returns _
+    and ordinary.kiln_loads == kiln.plan(orders, rates.kiln)
+    and kiln.by_tile(ordinary.kiln_loads) returns _
+    and every area in ordinary.areas { area.has_its_share_of(kiln.by_tile(ordinary.kiln_loads)) }
 }
 
 spec fn are_all_orders(orders: [Order], panel: Panel, rates: Rates) -> Bool {
@@ -82,7 +87,7 @@ proof fn each_number_once(area_count: Int, keep: fn(Int) -> Bool) {
   if area_count > 0 { each_number_once(area_count - 1, keep) }
 }
 
-proof fn work_is_sound(job: Job, index: Int) {
+proof fn work_is_well_formed(job: Job, index: Int) {
   require is_divided(job), 0 <= index < job.divided.stages.size
 
   spec work = job.divided.stages[index]
@@ -95,7 +100,7 @@ proof fn work_is_sound(job: Job, index: Int) {
       == if maker(job, tile) == index + 1 { 1 } else { 0 }
   }
 
-  claim is_sound(work, job.divided.area_of, job.ordinary.areas.size)
+  claim is_well_formed(work, job.divided.area_of, job.ordinary.areas.size)
 
   prove job.divided.gives_out(index + 1, work, job.ordinary, job.orders, job.stage_of)
   each_number_once(job.ordinary.areas.size, number => job.stage_of.get(number) == index + 1)
@@ -115,6 +120,26 @@ proof fn work_is_sound(job: Job, index: Int) {
       order => order.tile == tile and maker(job, tile) == index + 1,
     )
   }
+}
+
+proof fn work_can_be_priced(job: Job) {
+  require is_divided(job), job.ordinary.adds_up(job.rates)
+  require job.divided.stages.sum(work => work.orders.size) <= Size.max_items()
+  claim can_be_priced(job.divided, job.ordinary.areas, job.rates)
+
+  prove every index, work in job.divided.stages {
+    is_well_formed(work, job.divided.area_of, job.ordinary.areas.size)
+  } by {
+    work_is_well_formed(job, index)
+  }
+}
+
+proof fn stages_do_their_work(job: Job, stages: [Stage]) {
+  require stages.size == job.divided.stages.size
+  require are_priced_in_turn(stages, job.divided, job.ordinary.areas, job.rates)
+  claim are_priced(job, stages)
+  claim pay_for_their_loads(stages, job.rates)
+  claim every stage in stages { stage.adds_up(job.rates) }
 }
 
 // What's counted only in one stage adds up to what's counted there.
@@ -139,7 +164,7 @@ proof fn stage_has_its_areas(job: Job, stages: [Stage], index: Int) {
 
   claim every tile: Position { works_on(stage, tile) == (setter(job, tile) == index + 1) }
 
-  work_is_sound(job, index)
+  work_is_well_formed(job, index)
   prove every number: Int {
     times_listed(stage, number) == job.divided.stages[index].areas.count_of(number)
   }
@@ -192,7 +217,7 @@ proof fn replica_is_fired_once(job: Job, stages: [Stage], tile: Position) {
   prove every index, stage in stages {
     places_for(stage.kiln_loads, tile) == if maker(job, tile) == index + 1 { 1 } else { 0 }
   } by {
-    work_is_sound(job, index)
+    work_is_well_formed(job, index)
   }
 
   prove every stage in stages {
@@ -285,12 +310,6 @@ proof fn trials_are_made_once(job: Job, stages: [Stage]) {
   }
 }
 
-spec fn makes_ahead_for_others(stage: Stage, work: Work, area_count: Int) -> Bool {
-  every ahead in stage.made_ahead {
-    1 <= ahead.area <= area_count and not work.areas.has(ahead.area)
-  }
-}
-
 spec fn is_all_in_one_stage(job: Job) -> Bool {
   job.divided.stages.size == 1
     and (every area in 1..=job.ordinary.areas.size { job.stage_of.has(area) })
@@ -318,22 +337,16 @@ proof fn one_stage_gets_all_the_work(job: Job) {
   prove every trial in job.ordinary.color_trials { made_in.get(trial.pattern) == 1 }
 }
 
-proof fn costs_the_same_at_once(job: Job, stage: Stage, fired: Map<Position, Replica>) {
+proof fn one_stage_costs_the_same(job: Job, stage: Stage) {
   require is_divided(job),
     is_all_in_one_stage(job),
     is_whole_job(job.ordinary, job.orders, job.panel, job.rates)
-
-  spec work = job.divided.stages[0]
-
-  require stage.carries_out(work, job.rates),
-    stage.has_ordinary_work(job.ordinary.areas),
-    stage.adds_up(job.rates)
-  require makes_ahead_for_others(stage, work, job.ordinary.areas.size)
-  require every area in stage.areas { area.quote.has_its_share_of(fired) }
-  require every area in job.ordinary.areas { area.has_its_share_of(fired) }
-
+  require can_be_priced(job.divided, job.ordinary.areas, job.rates)
+  require stage_quotes.price_one(1, job.divided, job.ordinary.areas, job.rates, 0) returns priced
+    and priced == stage
   claim stage.total == job.ordinary.total
 
+  spec work = job.divided.stages[0]
   one_stage_gets_all_the_work(job)
   spec quoted = stage.areas.map(area => area.quote)
   prove every ahead in stage.made_ahead { work.areas[ahead.area - 1] == ahead.area }
@@ -359,30 +372,6 @@ proof fn rounding_stays_small(stages: [Stage], percent: vat.Percent) {
   claim excess.abs() <= 50 * stages.size
 
   if stages.size > 0 { rounding_stays_small(stages[..stages.size - 1], percent) }
-}
-
-// What `visit_each` requires.
-spec fn can_be_visited(divided: Division, ordinary: [AreaQuote], rates: Rates) -> Bool {
-  (every work in divided.stages { is_sound(work, divided.area_of, ordinary.size) })
-    and divided.stages.sum(work => work.orders.size) <= Size.max_items()
-    and are_numbered_by(ordinary, divided.area_of)
-    and every area in ordinary { area.adds_up(rates) }
-}
-
-// Whether each stage is the price of its own work, after the loads of the stages before it.
-spec fn are_priced_in_turn(
-  stages: [Stage],
-  divided: Division,
-  ordinary: [AreaQuote],
-  rates: Rates,
-) -> Bool {
-  can_be_visited(divided, ordinary, rates)
-    and stages.size <= divided.stages.size
-    and every index, stage in stages {
-      Size.of(stages[..index].sum(done => done.kiln_loads.size)) is some(fired)
-        and stage_quotes.price(index + 1, divided, ordinary, rates, fired) returns _
-        and stage_quotes.price(index + 1, divided, ordinary, rates, fired) == stage
-    }
 }
 
 proof fn vat_changes_no_visit(

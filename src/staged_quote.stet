@@ -3,7 +3,7 @@ part staged_lemmas
 
 import ./area_quotes { AreaQuote, are_numbered_by }
 import ./color_trials { has_one_for_each_pattern }
-import ./division { Division, Work, are_first_stages, stage_at }
+import ./division { Division, are_first_stages, stage_at }
 import ./kiln { Replica, fires_patterns_together, places_for, wastes_no_firing }
 import ./money { Price, TooLarge }
 import ./panel { Panel, Position }
@@ -11,7 +11,7 @@ import ./quote { Quote }
 import ./rates { Rates }
 import ./replicas { Order, is_marked_for, needs_replica }
 import ./schedule { BadStage, Choice, Schedule, are_valid, asks_for }
-import ./stage_quotes { Stage, is_sound }
+import ./stage_quotes { Stage, are_priced_in_turn, can_be_priced, is_well_formed }
 import ./vat { Vat }
 
 pub data StagedQuote {
@@ -233,13 +233,6 @@ fn price_each(
   stage_count: Size,
 ) -> List<Stage> {
   proved require is_whole_job(ordinary, orders, panel, rates)
-  proved require kiln.plan(orders, rates.kiln) returns _,
-    kiln.by_tile(ordinary.kiln_loads) returns _
-  proved require ordinary.kiln_loads == kiln.plan(orders, rates.kiln)
-  proved require every area in ordinary.areas {
-    area.has_its_share_of(kiln.by_tile(ordinary.kiln_loads))
-  }
-
   proved require every area, stage in stage_of {
     1 <= area <= ordinary.areas.size and 1 <= stage <= stage_count
   }
@@ -296,66 +289,14 @@ fn price_each(
 
   divided = division.divide(ordinary, orders, stage_of, stage_count)
   spec job = Job { panel, rates, ordinary, orders, stage_of, divided }
-  prove is_divided(job)
-  prove every index, work in divided.stages {
-    is_sound(work, divided.area_of, ordinary.areas.size)
-  } by {
-    work_is_sound(job, index)
-  }
-
-  stages = visit_each(divided, ordinary.areas, rates)
+  proof work_can_be_priced(job)
+  stages = stage_quotes.price_all(divided, ordinary.areas, rates)
+  proof stages_do_their_work(job, stages)
   proof areas_are_listed_once(job, stages)
   proof replicas_are_fired_once(job, stages)
   proof trials_are_made_once(job, stages)
   prove if is_all_at_once { stages[0].total == ordinary.total } by {
-    one_stage_gets_all_the_work(job)
-    costs_the_same_at_once(job, stages[0], kiln.by_tile(ordinary.kiln_loads))
-  }
-
-  stages
-}
-
-fn visit_each(divided: Division, ordinary: [AreaQuote], rates: Rates) -> List<Stage> {
-  proved require every work in divided.stages { is_sound(work, divided.area_of, ordinary.size) }
-  proved require divided.stages.sum(work => work.orders.size) <= Size.max_items()
-  proved require are_numbered_by(ordinary, divided.area_of),
-    every area in ordinary { area.adds_up(rates) }
-  claim if succeeds {
-    result.size == divided.stages.size and pay_for_their_loads(result, rates)
-  }
-
-  claim if succeeds {
-    every index, stage in result {
-      stage.carries_out(divided.stages[index], rates)
-        and stage.has_ordinary_work(ordinary)
-        and stage.adds_up(rates)
-    }
-  }
-
-  claim if succeeds and result.size > 0 {
-    result[0].kiln_loads == kiln.plan(divided.stages[0].orders, rates.kiln)
-      and every area in result[0].areas {
-        area.quote.has_its_share_of(kiln.by_tile(result[0].kiln_loads))
-      }
-  }
-
-  claim if succeeds {
-    every index, stage in result {
-      makes_ahead_for_others(stage, divided.stages[index], ordinary.size)
-    }
-  }
-
-  claim if succeeds { are_priced_in_turn(result, divided, ordinary, rates) }
-
-  var stages = List<Stage>(), fired: Size = 0
-  for index in 0..divided.stages.size {
-    invariant stages.size == index and fired == stages.sum(done => done.kiln_loads.size)
-    invariant fired <= divided.stages[..index].sum(work => work.orders.size)
-    invariant pay_for_their_loads(stages, rates)
-
-    stage = stage_quotes.price(index + 1, divided, ordinary, rates, fired)
-    fired += stage.kiln_loads.size
-    stages.push(stage)
+    one_stage_costs_the_same(job, stages[0])
   }
 
   stages
