@@ -57,6 +57,10 @@ pub fn divide(ordinary: Quote, orders: [Order], schedule: Schedule, stage_count:
   claim never panics
   claim result.stages.sum(work => work.orders.size) <= orders.size
   claim identical(result.area_of, area_quotes.numbers_by_tile(ordinary.areas))
+  claim every tile: Position {
+    result.area_of.has(tile) == (ordinary.areas.sum(area => area.tiles.count_of(tile)) > 0)
+  }
+
   claim are_first_stages(result.made_in, orders, result.area_of, schedule)
   claim result.stages.size == stage_count
   claim every index, work in result.stages {

@@ -38,6 +38,9 @@ spec fn is_divided(job: Job) -> Bool {
   are_all_orders(orders, panel, rates)
     and has_one_for_each_pattern(ordinary.color_trials, panel, rates)
     and are_numbered_by(ordinary.areas, divided.area_of)
+    and (every tile: Position {
+      if panel.at(tile).needs_work() { divided.area_of.has(tile) }
+    })
     and (every area, stage in stage_of {
       1 <= area <= ordinary.areas.size and 1 <= stage <= divided.stages.size
     })
@@ -310,12 +313,12 @@ proof fn trials_are_made_once(job: Job, stages: [Stage]) {
   }
 }
 
+spec fn has_every_area(stage_of: Schedule, ordinary: Quote) -> Bool {
+  every area in 1..=ordinary.areas.size { stage_of.has(area) }
+}
+
 spec fn is_all_in_one_stage(job: Job) -> Bool {
-  job.divided.stages.size == 1
-    and (every area in 1..=job.ordinary.areas.size { job.stage_of.has(area) })
-    and every tile: Position {
-      if job.panel.at(tile).needs_work() { job.divided.area_of.has(tile) }
-    }
+  job.divided.stages.size == 1 and has_every_area(job.stage_of, job.ordinary)
 }
 
 proof fn one_stage_gets_all_the_work(job: Job) {
@@ -337,21 +340,22 @@ proof fn one_stage_gets_all_the_work(job: Job) {
   prove every trial in job.ordinary.color_trials { made_in.get(trial.pattern) == 1 }
 }
 
-proof fn one_stage_costs_the_same(job: Job, stage: Stage) {
-  require is_divided(job),
-    is_all_in_one_stage(job),
-    is_whole_job(job.ordinary, job.orders, job.panel, job.rates)
+proof fn one_stage_costs_the_same(job: Job) {
+  require is_divided(job), is_whole_job(job.ordinary, job.orders, job.panel, job.rates)
   require can_be_priced(job.divided, job.ordinary.areas, job.rates)
-  require stage_quotes.price_one(1, job.divided, job.ordinary.areas, job.rates, 0) returns priced
-    and priced == stage
-  claim stage.total == job.ordinary.total
+  claim if is_all_in_one_stage(job)
+      and stage_quotes.price_one(1, job.divided, job.ordinary.areas, job.rates, 0) returns stage {
+    stage.total == job.ordinary.total
+  }
 
-  spec work = job.divided.stages[0]
-  one_stage_gets_all_the_work(job)
-  spec quoted = stage.areas.map(area => area.quote)
-  prove every ahead in stage.made_ahead { work.areas[ahead.area - 1] == ahead.area }
-  prove stage.made_ahead.size == 0
-  prove quoted == job.ordinary.areas
+  if is_all_in_one_stage(job)
+      and stage_quotes.price_one(1, job.divided, job.ordinary.areas, job.rates, 0) returns stage {
+    one_stage_gets_all_the_work(job)
+    spec work = job.divided.stages[0]
+    prove every ahead in stage.made_ahead { work.areas[ahead.area - 1] == ahead.area }
+    prove stage.made_ahead.size == 0
+    prove stage.areas.map(area => area.quote) == job.ordinary.areas
+  }
 }
 
 proof fn totals_are_with_vat(stages: [Stage]) {
@@ -362,7 +366,7 @@ proof fn totals_are_with_vat(stages: [Stage]) {
   if stages.size > 0 { totals_are_with_vat(stages[..stages.size - 1]) }
 }
 
-proof fn rounding_stays_small(stages: [Stage], percent: vat.Percent) {
+proof fn rounding_stays_small(stages: [Stage], percent: Percent) {
   require every stage in stages {
     stage.vat.amount.units == vat.due(stage.vat.charged_on.units, percent)
   }

@@ -12,7 +12,7 @@ import ./rates { Rates }
 import ./replicas { Order, is_marked_for, needs_replica }
 import ./schedule { BadStage, Choice, Schedule, are_valid, asks_for }
 import ./stage_quotes { Stage, are_priced_in_turn, can_be_priced, is_well_formed }
-import ./vat { Vat }
+import ./vat { Percent, Vat }
 
 pub data StagedQuote {
   ordinary: Quote,  // The whole panel at once, which gives the areas their numbers.
@@ -169,31 +169,37 @@ pub fn price(panel: Panel, rates: Rates, choices: [Choice]) -> StagedQuote {
       and (choices.size != 1 or result.total == result.ordinary.total)
   }
 
+  // This says enough to show that VAT changes nothing else.
+  claim if succeeds {
+    stage_of = schedule.assign(choices, result.ordinary.areas.map(area => area.method))
+    divided =
+      division.divide(result.ordinary, replicas.orders(panel, rates), stage_of, choices.size)
+    are_priced_in_turn(result.stages, divided, result.ordinary.areas, rates)
+  }
+
   ordinary = quote.price(panel, rates)
   stage_of = schedule.assign(choices, ordinary.areas.map(area => area.method))
   orders = replicas.orders(panel, rates)
-  stages = price_each(proof_only(panel), rates, ordinary, orders, stage_of, choices.size)
+  divided = division.divide(ordinary, orders, stage_of, choices.size)
+  spec job = Job { panel, rates, ordinary, orders, stage_of, divided }
+  proof work_can_be_priced(job)
+  stages = stage_quotes.price_all(divided, ordinary.areas, rates)
+
+  proof stages_do_their_work(job, stages)
+  proof areas_are_listed_once(job, stages)
+  proof replicas_are_fired_once(job, stages)
+  proof trials_are_made_once(job, stages)
+  proof one_stage_costs_the_same(job)
   proof totals_are_with_vat(stages)
   proof rounding_stays_small(stages, rates.vat_percent)
-  total = money.total(stages.map(stage => stage.total))
-  tax = Vat {
-    percent: rates.vat_percent,
-    charged_on: money.total(stages.map(stage => stage.vat.charged_on)),
-    amount: money.total(stages.map(stage => stage.vat.amount)),
+  StagedQuote {
+    vat: vat_of_all(stages, rates.vat_percent),
+    total: money.total(stages.map(stage => stage.total)),
+    in_one_stage: cost_in_one_stage(proof_only(panel), rates, ordinary, orders, stage_of),
+    areas_not_quoted: left_out(stage_of, ordinary.areas.size),
+    ordinary,
+    stages,
   }
-
-  in_one_stage =
-    price_each(proof_only(panel), rates, ordinary, orders, all_at_once(stage_of), 1)[0].total
-  numbers = List.filled_by(ordinary.areas.size, index => index + 1)
-  areas_not_quoted = numbers.filter(number => not stage_of.has(number))
-  prove numbers == range_list(1, ordinary.areas.size + 1)
-  proof each_number_once(ordinary.areas.size, number => not stage_of.has(number))
-  prove every number: Int {
-    areas_not_quoted.count_of(number)
-      == if 1 <= number <= ordinary.areas.size and not stage_of.has(number) { 1 } else { 0 }
-  }
-
-  StagedQuote { ordinary, stages, vat: tax, total, in_one_stage, areas_not_quoted }
 }
 
 // Each stage is the same as it would be without VAT, apart from its VAT and its total.
@@ -224,82 +230,35 @@ pub fn price_by_numbers(panel: Panel, rates: Rates, stages: [List<Int>]) -> Stag
   price(panel, rates, schedule.by_numbers(stages))
 }
 
-fn price_each(
+// Each stage is invoiced separately, so the whole job's VAT isn't rounded afresh.
+fn vat_of_all(stages: [Stage], percent: Percent) -> Vat {
+  Vat {
+    percent,
+    charged_on: money.total(stages.map(stage => stage.vat.charged_on)),
+    amount: money.total(stages.map(stage => stage.vat.amount)),
+  }
+}
+
+// Prices the quoted areas again, as a single stage. The ordinary quote's total wouldn't do, since
+// it includes any areas that are left out, and their replicas change the loads.
+fn cost_in_one_stage(
   panel: ProofOnly<Panel>,
   rates: Rates,
   ordinary: Quote,
   orders: [Order],
   stage_of: Schedule,
-  stage_count: Size,
-) -> List<Stage> {
+) -> Price {
   proved require is_whole_job(ordinary, orders, panel, rates)
-  proved require every area, stage in stage_of {
-    1 <= area <= ordinary.areas.size and 1 <= stage <= stage_count
-  }
+  proved require every area, _ in stage_of { 1 <= area <= ordinary.areas.size }
+  claim if succeeds and has_every_area(stage_of, ordinary) { result == ordinary.total }
 
-  claim if succeeds { result.size == stage_count }
-  claim if succeeds {
-    every index, stage in result {
-      every number: Int {
-        times_listed(stage, number) == if stage_of.get(number) == index + 1 { 1 } else { 0 }
-      }
-    }
-  }
-
-  claim if succeeds {
-    every number: Int {
-      result.sum(stage => times_listed(stage, number)) == if stage_of.has(number) { 1 } else { 0 }
-    }
-  }
-
-  claim if succeeds {
-    every stage in result {
-      stage.has_ordinary_work(ordinary.areas) and stage.adds_up(rates)
-    }
-  }
-
-  claim if succeeds { charge_each_replica_once(result, panel) }
-  claim if succeeds { fire_in_time(result, panel) }
-  claim if succeeds { pay_for_their_loads(result, rates) }
-  claim if succeeds {
-    every stage in result { makes_what_it_tries(stage, panel, rates) }
-  }
-
-  claim if succeeds { repeat_no_trial(result) }
-  claim if succeeds {
-    every stage in result {
-      fires_patterns_together(stage.kiln_loads, rates.kiln)
-        and wastes_no_firing(stage.kiln_loads, rates.kiln)
-    }
-  }
-
-  claim if succeeds {
-    division.divide(ordinary, orders, stage_of, stage_count) returns _
-      and are_priced_in_turn(
-        result,
-        division.divide(ordinary, orders, stage_of, stage_count),
-        ordinary.areas,
-        rates,
-      )
-  }
-
-  spec is_all_at_once = stage_count == 1
-    and every area in 1..=ordinary.areas.size { stage_of.has(area) }
-  claim if succeeds and is_all_at_once { result[0].total == ordinary.total }
-
-  divided = division.divide(ordinary, orders, stage_of, stage_count)
-  spec job = Job { panel, rates, ordinary, orders, stage_of, divided }
+  together = all_at_once(stage_of)
+  divided = division.divide(ordinary, orders, together, 1)
+  spec job = Job { panel, rates, ordinary, orders, stage_of: together, divided }
   proof work_can_be_priced(job)
-  stages = stage_quotes.price_all(divided, ordinary.areas, rates)
-  proof stages_do_their_work(job, stages)
-  proof areas_are_listed_once(job, stages)
-  proof replicas_are_fired_once(job, stages)
-  proof trials_are_made_once(job, stages)
-  prove if is_all_at_once { stages[0].total == ordinary.total } by {
-    one_stage_costs_the_same(job, stages[0])
-  }
-
-  stages
+  stage = stage_quotes.price_one(1, divided, ordinary.areas, rates, fired_before: 0)
+  proof one_stage_costs_the_same(job)
+  stage.total
 }
 
 fn all_at_once(stage_of: Schedule) -> Schedule {
@@ -310,4 +269,17 @@ fn all_at_once(stage_of: Schedule) -> Schedule {
   var together = Map<Int, Int>()
   for area, _ in stage_of { together[area] = 1 }
   together
+}
+
+// Lists the areas that are in no stage.
+fn left_out(stage_of: Schedule, area_count: Size) -> List<Int> {
+  claim every number: Int {
+    result.count_of(number)
+      == if 1 <= number <= area_count and not stage_of.has(number) { 1 } else { 0 }
+  }
+
+  numbers = List.filled_by(area_count, index => index + 1)
+  prove numbers == range_list(1, area_count + 1)
+  proof each_number_once(area_count, number => not stage_of.has(number))
+  numbers.filter(number => not stage_of.has(number))
 }
