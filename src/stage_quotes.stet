@@ -210,27 +210,6 @@ pub fn price_one(
   }
 }
 
-// Whether this is the other stage, with VAT added and nothing else changed.
-internal spec fn Stage.only_adds_vat_to(self, plain: Stage) -> Bool {
-  Stage { ..self, vat: plain.vat, total: plain.total } == plain and @vat.charged_on == plain.total
-}
-
-pub proof fn vat_changes_no_charge(
-  stage: Int,
-  divided: Division,
-  ordinary_areas: [AreaQuote],
-  rates: Rates,
-  fired_before: Size,
-) {
-  require can_be_priced(divided, ordinary_areas, rates), 1 <= stage <= divided.stages.size
-
-  spec untaxed = Rates { ..rates, vat_percent: 0 }
-  claim if price_one(stage, divided, ordinary_areas, rates, fired_before) returns priced
-      and price_one(stage, divided, ordinary_areas, untaxed, fired_before) returns plain {
-    priced.only_adds_vat_to(plain)
-  }
-}
-
 fn cost_of(made_ahead: [MadeAhead]) -> Price {
   claim if succeeds { result.units == made_ahead.sum(ahead => ahead.cents()) }
 

@@ -1,10 +1,11 @@
-// Prices the restoration of a panel in stages.
-part staged_lemmas
+// Prices the restoration of a panel in stages. It divides the work of the ordinary quote among
+// them, and then prices each as a visit of its own.
+part staged_rules, staged_lemmas/division_of_work, staged_lemmas/one_stage, staged_lemmas/vat
 
 import ./area_quotes { AreaQuote, are_numbered_by }
 import ./color_trials { has_one_for_each_pattern }
 import ./division { Division, are_first_stages, stage_at }
-import ./kiln { Replica, fires_patterns_together, places_for, wastes_no_firing }
+import ./kiln { fires_patterns_together, places_for, wastes_no_firing }
 import ./money { Price, TooLarge }
 import ./panel { Panel, Position }
 import ./quote { Quote }
@@ -23,87 +24,6 @@ pub data StagedQuote {
   areas_not_quoted: List<Int>,
 }
 
-spec fn times_listed(stage: Stage, number: Int) -> Int {
-  stage.areas.count(area => area.number == number)
-}
-
-spec fn works_on(stage: Stage, tile: Position) -> Bool {
-  any area in stage.areas { area.quote.tiles.has(tile) }
-}
-
-spec fn has_trial(stage: Stage, pattern: Text) -> Bool {
-  any trial in stage.color_trials { trial.pattern == pattern }
-}
-
-// Each stage lists just the areas that she asked for, once.
-spec fn StagedQuote.is_as_chosen(self, choices: [Choice]) -> Bool {
-  methods = @ordinary.areas.map(area => area.method)
-  @stages.size == choices.size and every index, stage in @stages {
-    every number: Int {
-      times_listed(stage, number)
-        == if asks_for(choices[index], choices, methods, number) { 1 } else { 0 }
-    }
-  }
-}
-
-// An area is either charged for in one stage, or else said not to be quoted.
-spec fn StagedQuote.has_each_area_once(self) -> Bool {
-  every number: Int {
-    @stages.sum(stage => times_listed(stage, number)) + @areas_not_quoted.count_of(number)
-      == if 1 <= number <= @ordinary.areas.size { 1 } else { 0 }
-  }
-}
-
-// A replica for a quoted area is charged once, and has one place in the kiln. No other tile has
-// either.
-spec fn charge_each_replica_once(stages: [Stage], panel: Panel) -> Bool {
-  every tile: Position {
-    is_wanted = needs_replica(panel.at(tile)) and any stage in stages { works_on(stage, tile) }
-    stages.sum(stage => stage.replicas_charged(tile)) == (if is_wanted { 1 } else { 0 })
-      and stages.sum(stage => places_for(stage.kiln_loads, tile)) == (if is_wanted { 1 } else { 0 })
-  }
-}
-
-// No stage has to set a replica that hasn't been fired yet.
-spec fn fire_in_time(stages: [Stage], panel: Panel) -> Bool {
-  every index, stage in stages {
-    every tile: Position {
-      if works_on(stage, tile) and needs_replica(panel.at(tile)) {
-        any at in 0..=index { places_for(stages[at].kiln_loads, tile) > 0 }
-      }
-    }
-  }
-}
-
-// A stage fires only what she marked, and only patterns whose trial it pays. It pays a trial, at
-// her price, only for a pattern that its own areas need.
-spec fn makes_what_it_tries(stage: Stage, panel: Panel, rates: Rates) -> Bool {
-  (every load in stage.kiln_loads {
-    every replica in load.replicas {
-      replica.order().is_as_marked(panel, rates) and has_trial(stage, replica.pattern)
-    }
-  })
-    and every trial in stage.color_trials {
-      (rates.patterns.get(trial.pattern) is some(pattern) and trial.price == pattern.color_trial)
-        and any tile: Position {
-          works_on(stage, tile) and is_marked_for(panel.at(tile), trial.pattern)
-        }
-    }
-}
-
-spec fn repeat_no_trial(stages: [Stage]) -> Bool {
-  every pattern: Text {
-    stages.sum(stage => stage.color_trials.count(trial => trial.pattern == pattern)) <= 1
-  }
-}
-
-// Each stage pays for just its own loads, whose numbers run on from the stages before it.
-spec fn pay_for_their_loads(stages: [Stage], rates: Rates) -> Bool {
-  every index, stage in stages {
-    stage.fires_what_it_charges(rates, stages[..index].sum(done => done.kiln_loads.size))
-  }
-}
-
 pub fn price(panel: Panel, rates: Rates, choices: [Choice]) -> StagedQuote {
   claim never panics
 
@@ -120,12 +40,14 @@ pub fn price(panel: Panel, rates: Rates, choices: [Choice]) -> StagedQuote {
     }
   }
 
+  // An area is worked on once, in the stage that she chose.
   claim if succeeds { result.is_as_chosen(choices) }
   claim if succeeds { result.has_each_area_once() }
   claim if succeeds {
     every stage in result.stages { stage.has_ordinary_work(result.ordinary.areas) }
   }
 
+  // A pattern is tried and fired once, in time, and paid for in that stage.
   claim if succeeds { charge_each_replica_once(result.stages, panel) }
   claim if succeeds { fire_in_time(result.stages, panel) }
   claim if succeeds { pay_for_their_loads(result.stages, rates) }
@@ -141,6 +63,7 @@ pub fn price(panel: Panel, rates: Rates, choices: [Choice]) -> StagedQuote {
     }
   }
 
+  // Each stage adds up, and the stages add up to the total.
   claim if succeeds {
     every stage in result.stages { stage.adds_up(rates) }
   }
@@ -190,8 +113,7 @@ pub fn price(panel: Panel, rates: Rates, choices: [Choice]) -> StagedQuote {
   proof replicas_are_fired_once(job, stages)
   proof trials_are_made_once(job, stages)
   proof one_stage_costs_the_same(job)
-  proof totals_are_with_vat(stages)
-  proof rounding_stays_small(stages, rates.vat_percent)
+  proof vat_adds_up_over_stages(stages, rates.vat_percent)
   StagedQuote {
     vat: vat_of_all(stages, rates.vat_percent),
     total: money.total(stages.map(stage => stage.total)),
@@ -199,30 +121,6 @@ pub fn price(panel: Panel, rates: Rates, choices: [Choice]) -> StagedQuote {
     areas_not_quoted: left_out(stage_of, ordinary.areas.size),
     ordinary,
     stages,
-  }
-}
-
-// Each stage is the same as it would be without VAT, apart from its VAT and its total.
-pub proof fn vat_changes_no_stage(panel: Panel, rates: Rates, choices: [Choice]) {
-  claim if price(panel, rates, choices) returns priced
-      and price(panel, Rates { ..rates, vat_percent: 0 }, choices) returns without {
-    priced.stages.size == without.stages.size
-      and every index, plain in without.stages { priced.stages[index].only_adds_vat_to(plain) }
-  }
-
-  spec untaxed = Rates { ..rates, vat_percent: 0 }
-  if price(panel, rates, choices) returns priced
-      and price(panel, untaxed, choices) returns without {
-    quote.vat_changes_no_charge(panel, rates)
-    spec stage_of = schedule.assign(choices, priced.ordinary.areas.map(area => area.method))
-    spec orders = replicas.orders(panel, rates)
-    prove priced.ordinary.areas == without.ordinary.areas
-    prove orders == replicas.orders(panel, untaxed)
-    spec divided = division.divide(priced.ordinary, orders, stage_of, choices.size)
-    prove identical(divided, division.divide(without.ordinary, orders, stage_of, choices.size))
-    prove are_priced_in_turn(priced.stages, divided, priced.ordinary.areas, rates)
-    prove are_priced_in_turn(without.stages, divided, priced.ordinary.areas, untaxed)
-    vat_changes_no_visit(priced.stages, without.stages, divided, priced.ordinary.areas, rates)
   }
 }
 

@@ -1,29 +1,8 @@
-// Why the rules of a quote in stages follow from how the work is divided.
+// Why the rules of a quote in stages follow from how the work is divided. Each area, replica and
+// trial is given to one stage, and each stage is priced for just what it's given.
 part of staged_quote
 
-// Whether these are the panel's ordinary quote and its orders, as far as the stages rely on that.
-spec fn is_whole_job(ordinary: Quote, orders: [Order], panel: Panel, rates: Rates) -> Bool {
-  ordinary.adds_up(rates)
-    and (every tile: Position {
-      ordinary.areas.sum(area => area.tiles.count_of(tile))
-        == if panel.at(tile).needs_work() { 1 } else { 0 }
-    })
-    and has_one_for_each_pattern(ordinary.color_trials, panel, rates)
-    and are_all_orders(orders, panel, rates)
-    and orders.size <= Size.max_items()
-    and kiln.plan(orders, rates.kiln) returns _
-    and ordinary.kiln_loads == kiln.plan(orders, rates.kiln)
-    and kiln.by_tile(ordinary.kiln_loads) returns _
-    and every area in ordinary.areas { area.has_its_share_of(kiln.by_tile(ordinary.kiln_loads)) }
-}
-
-spec fn are_all_orders(orders: [Order], panel: Panel, rates: Rates) -> Bool {
-  (every order in orders { order.is_as_marked(panel, rates) }) and every tile: Position {
-    orders.count(order => order.tile == tile) == if needs_replica(panel.at(tile)) { 1 } else { 0 }
-  }
-}
-
-// What the lemmas below are about.
+// A job whose work has been divided, which is what the lemmas are about.
 spec data Job {
   panel: Panel,
   rates: Rates,
@@ -31,6 +10,12 @@ spec data Job {
   orders: List<Order>,
   stage_of: Schedule,
   divided: Division,
+}
+
+spec fn are_all_orders(orders: [Order], panel: Panel, rates: Rates) -> Bool {
+  (every order in orders { order.is_as_marked(panel, rates) }) and every tile: Position {
+    orders.count(order => order.tile == tile) == if needs_replica(panel.at(tile)) { 1 } else { 0 }
+  }
 }
 
 spec fn is_divided(job: Job) -> Bool {
@@ -50,7 +35,7 @@ spec fn is_divided(job: Job) -> Bool {
     }
 }
 
-spec fn are_priced(job: Job, stages: [Stage]) -> Bool {
+spec fn do_their_work(job: Job, stages: [Stage]) -> Bool {
   stages.size == job.divided.stages.size and every index, stage in stages {
     stage.carries_out(job.divided.stages[index], job.rates)
       and stage.has_ordinary_work(job.ordinary.areas)
@@ -71,15 +56,6 @@ spec fn maker(job: Job, tile: Position) -> Int? {
   }
 }
 
-proof fn is_made_in_time(job: Job, tile: Position) {
-  require is_divided(job)
-  claim if setter(job, tile) is some(stage) and needs_replica(job.panel.at(tile)) {
-    maker(job, tile) is some(first) and 1 <= first <= stage <= job.divided.stages.size
-  } else {
-    maker(job, tile) is none
-  }
-}
-
 proof fn each_number_once(area_count: Int, keep: fn(Int) -> Bool) {
   require area_count >= 0
   claim every number: Int {
@@ -90,6 +66,7 @@ proof fn each_number_once(area_count: Int, keep: fn(Int) -> Bool) {
   if area_count > 0 { each_number_once(area_count - 1, keep) }
 }
 
+// A stage is given just its own areas, and the replicas that it makes.
 proof fn work_is_well_formed(job: Job, index: Int) {
   require is_divided(job), 0 <= index < job.divided.stages.size
 
@@ -137,10 +114,11 @@ proof fn work_can_be_priced(job: Job) {
   }
 }
 
+// This follows from what `stage_quotes.price_one` claims of each stage.
 proof fn stages_do_their_work(job: Job, stages: [Stage]) {
   require stages.size == job.divided.stages.size
   require are_priced_in_turn(stages, job.divided, job.ordinary.areas, job.rates)
-  claim are_priced(job, stages)
+  claim do_their_work(job, stages)
   claim pay_for_their_loads(stages, job.rates)
   claim every stage in stages { stage.adds_up(job.rates) }
 }
@@ -158,7 +136,7 @@ proof fn sum_of_one(stages: [Stage], count: fn(Stage) -> Int, only: Int?, amount
 }
 
 proof fn stage_has_its_areas(job: Job, stages: [Stage], index: Int) {
-  require is_divided(job), are_priced(job, stages), 0 <= index < stages.size
+  require is_divided(job), do_their_work(job, stages), 0 <= index < stages.size
 
   spec stage = stages[index]
   claim every number: Int {
@@ -181,7 +159,7 @@ proof fn stage_has_its_areas(job: Job, stages: [Stage], index: Int) {
 }
 
 proof fn areas_are_listed_once(job: Job, stages: [Stage]) {
-  require is_divided(job), are_priced(job, stages)
+  require is_divided(job), do_their_work(job, stages)
   claim every index, stage in stages {
     every number: Int {
       times_listed(stage, number) == if job.stage_of.get(number) == index + 1 { 1 } else { 0 }
@@ -197,8 +175,17 @@ proof fn areas_are_listed_once(job: Job, stages: [Stage]) {
   }
 }
 
+proof fn is_made_in_time(job: Job, tile: Position) {
+  require is_divided(job)
+  claim if setter(job, tile) is some(stage) and needs_replica(job.panel.at(tile)) {
+    maker(job, tile) is some(first) and 1 <= first <= stage <= job.divided.stages.size
+  } else {
+    maker(job, tile) is none
+  }
+}
+
 proof fn replica_is_fired_once(job: Job, stages: [Stage], tile: Position) {
-  require is_divided(job), are_priced(job, stages), pay_for_their_loads(stages, job.rates)
+  require is_divided(job), do_their_work(job, stages), pay_for_their_loads(stages, job.rates)
 
   spec is_wanted = needs_replica(job.panel.at(tile))
     and any stage in stages { works_on(stage, tile) }
@@ -234,7 +221,7 @@ proof fn replica_is_fired_once(job: Job, stages: [Stage], tile: Position) {
 }
 
 proof fn replicas_are_fired_once(job: Job, stages: [Stage]) {
-  require is_divided(job), are_priced(job, stages), pay_for_their_loads(stages, job.rates)
+  require is_divided(job), do_their_work(job, stages), pay_for_their_loads(stages, job.rates)
   claim charge_each_replica_once(stages, job.panel)
   claim fire_in_time(stages, job.panel)
 
@@ -259,7 +246,7 @@ proof fn replicas_are_fired_once(job: Job, stages: [Stage]) {
 }
 
 proof fn stage_has_its_trials(job: Job, stages: [Stage], index: Int) {
-  require is_divided(job), are_priced(job, stages), 0 <= index < stages.size
+  require is_divided(job), do_their_work(job, stages), 0 <= index < stages.size
 
   spec stage = stages[index]
   claim makes_what_it_tries(stage, job.panel, job.rates)
@@ -290,7 +277,7 @@ proof fn stage_has_its_trials(job: Job, stages: [Stage], index: Int) {
 }
 
 proof fn trials_are_made_once(job: Job, stages: [Stage]) {
-  require is_divided(job), are_priced(job, stages)
+  require is_divided(job), do_their_work(job, stages)
   claim every index, stage in stages { makes_what_it_tries(stage, job.panel, job.rates) } by {
     stage_has_its_trials(job, stages, index)
   }
@@ -310,90 +297,5 @@ proof fn trials_are_made_once(job: Job, stages: [Stage]) {
       job.divided.made_in.get(pattern),
       in_all,
     )
-  }
-}
-
-spec fn has_every_area(stage_of: Schedule, ordinary: Quote) -> Bool {
-  every area in 1..=ordinary.areas.size { stage_of.has(area) }
-}
-
-spec fn is_all_in_one_stage(job: Job) -> Bool {
-  job.divided.stages.size == 1 and has_every_area(job.stage_of, job.ordinary)
-}
-
-proof fn one_stage_gets_all_the_work(job: Job) {
-  require is_divided(job), is_all_in_one_stage(job)
-
-  spec work = job.divided.stages[0]
-  claim work.areas == range_list(1, job.ordinary.areas.size + 1)
-  claim work.orders == job.orders
-  claim work.trials == job.ordinary.color_trials
-
-  spec made_in = job.divided.made_in
-  filter_all(range_list(1, job.ordinary.areas.size + 1), number => job.stage_of.get(number) == 1)
-  prove every order in job.orders { made_in.get(order.pattern) == 1 }
-  filter_all(
-    job.orders,
-    order => stage_at(order.tile, job.divided.area_of, job.stage_of) is not none,
-  )
-  color_trials.orders_cover_patterns(job.orders, job.panel, job.rates)
-  prove every trial in job.ordinary.color_trials { made_in.get(trial.pattern) == 1 }
-}
-
-proof fn one_stage_costs_the_same(job: Job) {
-  require is_divided(job), is_whole_job(job.ordinary, job.orders, job.panel, job.rates)
-  require can_be_priced(job.divided, job.ordinary.areas, job.rates)
-  claim if is_all_in_one_stage(job)
-      and stage_quotes.price_one(1, job.divided, job.ordinary.areas, job.rates, 0) returns stage {
-    stage.total == job.ordinary.total
-  }
-
-  if is_all_in_one_stage(job)
-      and stage_quotes.price_one(1, job.divided, job.ordinary.areas, job.rates, 0) returns stage {
-    one_stage_gets_all_the_work(job)
-    spec work = job.divided.stages[0]
-    prove every ahead in stage.made_ahead { work.areas[ahead.area - 1] == ahead.area }
-    prove stage.made_ahead.size == 0
-    prove stage.areas.map(area => area.quote) == job.ordinary.areas
-  }
-}
-
-proof fn totals_are_with_vat(stages: [Stage]) {
-  require every stage in stages { stage.vat.makes(stage.total) }
-  claim stages.sum(stage => stage.total.units)
-    == stages.sum(stage => stage.vat.charged_on.units) + stages.sum(stage => stage.vat.amount.units)
-
-  if stages.size > 0 { totals_are_with_vat(stages[..stages.size - 1]) }
-}
-
-proof fn rounding_stays_small(stages: [Stage], percent: Percent) {
-  require every stage in stages {
-    stage.vat.amount.units == vat.due(stage.vat.charged_on.units, percent)
-  }
-
-  spec excess = stages.sum(stage => stage.vat.amount.units) * 100
-    - stages.sum(stage => stage.vat.charged_on.units) * percent
-  claim excess.abs() <= 50 * stages.size
-
-  if stages.size > 0 { rounding_stays_small(stages[..stages.size - 1], percent) }
-}
-
-proof fn vat_changes_no_visit(
-  priced: [Stage],
-  without: [Stage],
-  divided: Division,
-  ordinary: [AreaQuote],
-  rates: Rates,
-) {
-  require priced.size == without.size, are_priced_in_turn(priced, divided, ordinary, rates)
-  require are_priced_in_turn(without, divided, ordinary, Rates { ..rates, vat_percent: 0 })
-  claim every index, plain in without { priced[index].only_adds_vat_to(plain) }
-  claim priced.sum(done => done.kiln_loads.size) == without.sum(done => done.kiln_loads.size)
-
-  if priced.size > 0 {
-    spec last = priced.size - 1
-    vat_changes_no_visit(priced[..last], without[..last], divided, ordinary, rates)
-    spec fired = priced[..last].sum(done => done.kiln_loads.size)
-    stage_quotes.vat_changes_no_charge(last + 1, divided, ordinary, rates, fired)
   }
 }
