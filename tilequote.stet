@@ -13,11 +13,13 @@ import ./src/money
 import ./src/panel
 import ./src/quote
 import ./src/rates
+import ./src/rates_file
 import ./src/replicas
 import ./src/report
 import ./src/schedule
 import ./src/stage_quotes
 import ./src/staged_quote
+import ./src/steps
 import ./src/treatments
 import ./src/vat
 
@@ -33,7 +35,7 @@ pub type Position = panel.Position
 // The rates.
 pub type Rates = rates.Rates
 pub type Treatment = rates.Treatment
-pub type Steps = rates.Steps
+pub type Steps = steps.Steps
 pub type Setup = rates.Setup
 pub type Pattern = rates.Pattern
 pub type Kiln = rates.Kiln
@@ -62,7 +64,7 @@ pub type MadeAhead = stage_quotes.MadeAhead
 // The failures.
 pub type MapProblem = damage_map.Problem
 pub type BadTile = damage_map.BadTile
-pub type RatesProblem = rates.Problem
+pub type RatesProblem = rates_file.Problem
 pub type UnpricedStep = quote.UnpricedStep
 pub type UnpricedPattern = replicas.UnpricedPattern
 pub type TooLarge = money.TooLarge
@@ -78,9 +80,9 @@ pub fn parse_map(text: Str) -> Panel fails MapProblem {
 
 // Reads the rates from JSON.
 pub fn parse_rates(source: [u8]) -> Rates fails RatesProblem {
-  claim same as rates.parse
+  claim same as rates_file.parse
 
-  rates.parse(source)
+  rates_file.parse(source)
 }
 
 pub fn price(panel: Panel, rates: Rates) -> Quote fails UnpricedStep | UnpricedPattern | TooLarge {

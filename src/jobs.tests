@@ -1,7 +1,8 @@
 // Makes valid jobs at random, with more treatments, patterns and areas than the sample has.
 import random { Rng }
 import ./money { Euros, Price }
-import ./rates { Kiln, Pattern, Rates, Setup, Steps, Treatment }
+import ./rates { Kiln, Pattern, Rates, Setup, Treatment }
+import ./steps { Steps }
 
 // The rates are given both as a caller would build them, and as she would write them.
 pub data Job { map: Text, rates: Rates, rates_json: Text }

@@ -8,6 +8,7 @@ import ./damage_map
 import ./panel { Panel }
 import ./quote
 import ./rates { Rates }
+import ./rates_file
 import ./report
 import ./schedule { BadStage, Choice }
 import ./staged_quote
@@ -43,7 +44,7 @@ fn run(options: Options) {
         map_path == options.map.path()
           and rates_path == options.rates.path()
           and damage_map.parse(map_text) returns panel
-          and rates.parse(rates_text) returns her_rates
+          and rates_file.parse(rates_text) returns her_rates
           and if options.stages.is_empty() {
             quote.price(panel, her_rates) returns priced and output == report.text(panel, priced)
           } else {
@@ -59,7 +60,10 @@ fn run(options: Options) {
   map_text = read_text(options.map)
   rates_text = read_text(options.rates)
   panel = damage_map.parse(map_text) catch e { fail Failure.bad_input("{options.map}: {e}") }
-  her_rates = rates.parse(rates_text) catch e { fail Failure.bad_input("{options.rates}: {e}") }
+  her_rates = rates_file.parse(rates_text) catch e {
+    fail Failure.bad_input("{options.rates}: {e}")
+  }
+
   write(
     if options.stages.is_empty() {
       at_once(panel, her_rates)

@@ -7,7 +7,8 @@ import ./kiln { places_for }
 import ./map_meaning { has_mark, pattern_in, rows_in, stands_for, word_at }
 import ./panel { Panel, Position }
 import ./quote { Quote }
-import ./rates { Rates, Steps }
+import ./rates { Rates }
+import ./steps { Steps }
 import ./treatments { times_charged }
 
 pub proof fn quote_follows_the_map(map: Str, rates: Rates) {

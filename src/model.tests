@@ -4,7 +4,8 @@ import random
 import ./damage_map
 import ./money { Euros, Price }
 import ./quote
-import ./rates { Kiln, Pattern, Rates, Setup, Steps, Treatment }
+import ./rates { Kiln, Pattern, Rates, Setup, Treatment }
+import ./steps { Steps }
 
 table Tile      | marks: Str | pattern: Str {
   sound         | "."        | ""

@@ -1,7 +1,7 @@
 // The restorer's cases for how her prices, maps and names are read, on the example's rates.
 // Her refusals are in main.tests.
 import ./case_helpers { at_once }
-import ./rates
+import ./rates_file
 import ./samples { camelia, dessalinizacao, example_map, rates_json, rates_with }
 
 test "twelve hundred euros can be written in any way that has no third digit" {
@@ -58,7 +58,7 @@ test "a step finds its treatment in either spelling" {
   source = rates_json
     .replace_first("desalinate", each(dessalinizacao))
     .replace_first("desalinate", each(dessalinizacao))
-  expect at_once(example_map, rates.parse(source)).outline().last_items(2)
+  expect at_once(example_map, rates_file.parse(source)).outline().last_items(2)
     == ["Site minimums / dessalinização 80.00 - 18.00 62.00", "Total in euros 842.50"]
 }
 

@@ -1,5 +1,6 @@
 // What the other tests start from.
 import ./rates { Rates }
+import ./rates_file
 
 pub const example_map: [u8] = embed "../example/panel.txt"
 pub const rates_json: [u8] = embed "../example/rates.json"
@@ -13,7 +14,7 @@ pub fn rates_json_with_vat(value: Str) -> List<u8> {
 pub const camelia: [Str; 2] = ["cam\u{e9}lia", "came\u{301}lia"]
 pub const dessalinizacao: [Str; 2] = ["dessaliniza\u{e7}\u{e3}o", "dessalinizac\u{327}a\u{303}o"]
 
-pub fn sample_rates() -> Rates { rates.parse(rates_json) }
+pub fn sample_rates() -> Rates { rates_file.parse(rates_json) }
 
 // The sample's rates, read after one edit to their JSON.
-pub fn rates_with(from: Str, to: Str) -> Rates { rates.parse(rates_json.replace(from, to)) }
+pub fn rates_with(from: Str, to: Str) -> Rates { rates_file.parse(rates_json.replace(from, to)) }

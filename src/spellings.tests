@@ -2,7 +2,7 @@
 import random { Rng }
 import ./case_helpers { at_once }
 import ./jobs { random_job }
-import ./rates
+import ./rates_file
 import ./samples
 
 // Each list has spellings that Unicode counts as the same text, with the composed one first.
@@ -40,13 +40,13 @@ fn respelled(edit rng: Rng, text: Str, is_json: Bool) -> Text {
 
 // The printed quote, or why there's none.
 fn outcome(map: Str, rates_json: Str) -> Text {
-  (at_once(map, rates.parse(rates_json)).text) catch e { "refused: {e}" }
+  (at_once(map, rates_file.parse(rates_json)).text) catch e { "refused: {e}" }
 }
 
 test "any spelling of a job's names is read as the composed one" (seed: u64, other_seed: u64) {
   job = random_job(seed)
   var rng = random.new(other_seed)
-  expect rates.parse(respelled(edit rng, job.rates_json, true)) == job.rates
+  expect rates_file.parse(respelled(edit rng, job.rates_json, true)) == job.rates
 
   map = with_rare_letters(job.map)
   rates_json = with_rare_letters(job.rates_json)

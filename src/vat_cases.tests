@@ -2,12 +2,13 @@
 // back from the printed text. Her refusals are in main.tests.
 import ./case_helpers { at_once, in_stages }
 import ./rates { Rates }
+import ./rates_file
 import ./samples { example_map, rates_json_with_vat }
 
 const example_quote: [u8] = embed "../example/quote.txt"
 const example_in_stages: [u8] = embed "../example/quote_in_stages.txt"
 
-fn rates_at(percent: Int) -> Rates { rates.parse(rates_json_with_vat("{percent}")) }
+fn rates_at(percent: Int) -> Rates { rates_file.parse(rates_json_with_vat("{percent}")) }
 
 test "at 23, every charge keeps its amount, and the VAT comes after the minimums" {
   worked = at_once(example_map, rates_at(23))
