@@ -35,6 +35,14 @@ test "names that the library reads are composed, and ones that a caller builds a
   expect price(both, built).color_trials.map(trial => trial.price) == [50, 2]
 }
 
+test "a quote is still written out if a caller has emptied one of its loads" {
+  wall = parse_map(example_map.utf8_lossy())
+  var priced = price(wall, parse_rates(example_rates))
+  priced.kiln_loads[0].replicas.clear()
+  expect report_text(wall, priced)
+    .ends_with("842.50\n\nKiln load 2: 70.00, included above\n  camelia: r3c5\n")
+}
+
 test "a caller can tell what was refused" {
   expect parse_map("") fails MapProblem.no_tiles
   expect parse_rates("[]") fails RatesProblem { .. }

@@ -9,9 +9,6 @@ pub data Replica { tile: Position, pattern: Text, price: Price, load: Int, firin
 
 pub data Load { price: Price, replicas: List<Replica> }
 
-// The number that `plan` gave this load, which each of its replicas carries.
-internal fn Load.number(self) -> Int { @replicas.first()?.load else panic("a load isn't empty") }
-
 internal spec fn Replica.order(self) -> Order {
   Order { tile: @tile, pattern: @pattern, price: @price }
 }

@@ -343,7 +343,10 @@ fn loading_list(rows: [List<Text>]) -> Text {
 fn load_rows(loads: [Load], where_paid: Str) -> List<List<Text>> {
   var rows = List<List<Text>>()
   for load in loads {
-    rows.push(["Kiln load {load.number()}: {load.price}, included {where_paid}"])
+    // A load is numbered and paid for through its replicas. The kiln leaves none empty, but a
+    // caller that edits a quote might.
+    first = load.replicas.first() else continue
+    rows.push(["Kiln load {first.load}: {load.price}, included {where_paid}"])
     for pattern, group in load.replicas.group_by(replica => replica.pattern) {
       rows.push(["  {pattern}: {group.map(replica => "{replica.tile}").join(" ")}"])
     }
