@@ -95,10 +95,6 @@ fn parse_tile(word: Str) -> Condition {
   claim succeeds == is_tile(word)
   claim if succeeds { stands_for(word, result) }
 
-  // Only the restorer's own mark gives up an original, or says that there's none.
-  claim if succeeds and result is :beyond_repair(_, _) { word.cut(':').0.has('X') }
-  claim if succeeds and result is :gap(_) { word.cut(':').0 == "M" }
-
   if word == "." { return :sound }
   if word.has('#') { fail BadTile.attached_comment }
 

@@ -5,7 +5,7 @@ import ./areas { touch }
 import ./damage_map
 import ./kiln { places_for }
 import ./map_meaning { has_mark, pattern_in, rows_in, stands_for, word_at }
-import ./panel { Panel, Position }
+import ./panel { Position }
 import ./quote { Quote }
 import ./rates { Rates }
 import ./steps { Steps }

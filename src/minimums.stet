@@ -14,8 +14,8 @@ pub fn top_up(charged: Price, minimum: Price) -> TopUp? {
   if charged < minimum { TopUp { minimum, charged, amount: minimum - charged } } else { none }
 }
 
-// What the minimum adds to a treatment, given the lines of every area. One that isn't used has
-// none.
+// What the minimum adds to a treatment, given the lines of a visit's areas. One that isn't used
+// has none.
 spec fn shortfall(lines: [Line], rates: Rates, name: Text) -> Int {
   treatment = rates.treatments.get(name) else return 0
   used = lines.filter(line => line.treatment == name)

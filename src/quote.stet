@@ -1,4 +1,4 @@
-// Prices the restoration of a panel. This is the library's entry point.
+// Prices the restoration of a whole panel at once, which is the ordinary quote.
 import ./area_quotes {
   AreaQuote, are_in_reading_order, charges_each_step_once, keeps_neighbors_together,
   replicas_charged,

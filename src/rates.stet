@@ -11,13 +11,13 @@ pub data Rates {
   setup: Setup,
   patterns: Map<Text, Pattern>,
   kiln: Kiln,
-  site_minimum: Price = 0,   // The least that a job costs.
+  site_minimum: Price = 0,   // The least that a job costs, or each of its stages.
   vat_percent: Percent = 0,  // Every price and minimum above is before VAT.
 }
 
 pub data Treatment {
   per_tile: Price,
-  site_minimum: Price = 0,  // The least that it costs over the whole panel, if it's used at all.
+  site_minimum: Price = 0,  // The least that it costs in a job or a stage, if it's used there.
 }
 
 // What it costs to begin work on one area.

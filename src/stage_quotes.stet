@@ -152,6 +152,7 @@ pub fn price_all(divided: Division, ordinary_areas: [AreaQuote], rates: Rates) -
   stages
 }
 
+// Stages count from 1, and `fired_before` is how many loads the earlier ones have.
 pub fn price_one(
   stage: Int,
   divided: Division,

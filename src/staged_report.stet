@@ -76,7 +76,6 @@ pub fn staged_text(panel: Panel, quote: StagedQuote) -> Text {
 
 fn staged_rows(quote: StagedQuote) -> List<Row> {
   claim charged(result) == quote.stages.sum(stage => charges_in(stage))
-  claim result.has(:total(quote.total))
   claim ends_with_vat_and(result, quote.vat, [
     :total(quote.total),
     :in_one_stage(quote.in_one_stage),
@@ -103,7 +102,6 @@ fn staged_rows(quote: StagedQuote) -> List<Row> {
 
 fn stage_rows(number: Int, stage: Stage) -> List<Row> {
   claim charged(result) == charges_in(stage)
-  claim result.has(:stage_total(number, stage.total))
   claim ends_with_vat_and(result, stage.vat, [:stage_total(number, stage.total), :blank])
   claim if stage.vat.makes(stage.total) { shows_vat(result, stage.vat.percent) }
 
