@@ -1,14 +1,49 @@
 # Tile panel restoration quote
 
-A library that prices the restoration of a painted tile panel from a damage map, and a small command
-that drives it. The quote is by work area, with color trials and site minimums shown separately.
+This program works out what to charge for restoring a wall panel of painted tiles. It's for a restorer
+who has surveyed a panel tile by tile, and has to give her client a price. She writes the damage as a
+small text map, and keeps her treatments and prices in a file of rates.
+
+The program groups neighboring damaged tiles into work areas that share a setup, charges each tile for
+the treatments that it needs, and plans the kiln loads for any replicas. It prints a quote by area, with
+color trials and site minimums shown separately, and can add VAT or spread the work over stages. You can
+run it as a command, or call it as a library from another Stet program.
+
+## A first quote
+With Stet installed, run these in this folder. They build the command, and price the example's map at the
+example's rates.
 
     stet build -o tmp/tilequote
     tmp/tilequote example/panel.txt example/rates.json
 
-That prints [example/quote.txt](example/quote.txt). The command exits with 1 for a mistake in the map
-or the rates, 2 for a wrong argument or a file that it can't read, and 3 if it couldn't write all of
-its output.
+The quote begins with a plan that gives each damaged tile's area. Then come each area's charges, the
+total, and what goes into the kiln. All of it is in [example/quote.txt](example/quote.txt).
+
+```text
+Work areas
+  1  1  .  .  .  .
+  .  .  .  2  2  .
+  3  3  .  2  2  .
+  .  .  .  .  .  4
+
+Area 1: 2 tiles in place
+  setup                                   15.00
+  clear mortar                 2 x 5.00   10.00
+  set                         2 x 11.00   22.00
+  replica of barra            2 x 28.00   56.00
+  share of kiln load 1          2 tiles   46.67
+  Area total                             149.67
+...
+Total in euros                           842.50
+
+Kiln load 1: 70.00, included above
+  barra: r1c1 r1c2 r4c6
+...
+```
+
+To price a panel of your own, copy those two files and edit them as the next sections say. The command
+exits with 1 for a mistake in the map or the rates, 2 for a wrong argument or a file that it can't read,
+and 3 if it couldn't write all of its output.
 
 ## The damage map
 Write a line for each row and a word for each tile. Every row has the same number of tiles. A `#`
@@ -34,12 +69,12 @@ those that share an edge are one area. In a quote, `r3c5` is row 3 and column 5 
 ## The rates
 Start from [example/rates.json](example/rates.json). Prices are in euros, to the cent, before VAT.
 A price or a minimum with more than two digits after its point is refused, even if they're zeros. That
-holds in quotes too, and even if no tile needs it. So write twelve hundred euros as `1200` or `1200.00`,
-and not as `1.200`.
+holds in quotation marks too, and even if no tile needs it. So write twelve hundred euros as `1200` or
+`1200.00`, and not as `1.200`.
 
 | Field | What it holds |
 |-|-|
-| `treatments` | Each treatment's price `per_tile`, and optionally its `site_minimum` over the whole panel |
+| `treatments` | Each treatment's price `per_tile`, and optionally its `site_minimum` over all the tiles that get it |
 | `steps` | The treatments required for `crack`, `lost_glaze`, `loose`, `beyond_repair` and `gap` |
 | `setup` | The price of beginning an area that's `lifted`, or one that's `in_place` |
 | `patterns` | For each pattern, whose name is one word with no `#`, the price of one `replica` before firing, and of its `color_trial` |
@@ -72,7 +107,8 @@ This rule is used even where a cleverer packing would save a load. In a kiln for
 same. Its replicas share that equally, and the first ones in pay the odd cents.
 
 ## Stages
-To quote the work in stages, give `--stage` once for each, in the order of the work.
+The ordinary quote is for doing all the work at once. To quote it in stages, give `--stage` once for each,
+in the order of the work.
 
     tmp/tilequote example/panel.txt example/rates.json --stage 4 --stage 1-3
 
@@ -139,107 +175,55 @@ A `Quote`, a `StagedQuote` and each `Stage` have a `total` that includes VAT, an
 `percent`, the amount that it's `charged_on` and its own `amount`.
 
 ## What's proved
-**Pricing.** These hold for every quote that `price` returns, for any panel and any rates.
+The compiler proves these for any panel, rates and stages. A *visit* is a whole ordinary quote, or one
+stage. In stages, the rules on tiles and patterns are about the areas that are quoted.
 
-- A tile is charged exactly once for each treatment that its damage requires, in its own area, and for
-  no other.
-- A gap, or a tile marked beyond repair, is charged for one replica of its pattern. No other tile is.
-- Every replica has one place in a kiln load. No load is empty or overfull, and no two loads would fit
-  in the kiln together. The shares that the areas pay for a load add up to its price, and are equal to
-  within a cent.
-- A pattern is fired in as few loads as its own replicas need, so in one if they fit in one.
-- Each damaged tile is in one area. An area is joined edge to edge, and shares no edge with another
-  that's worked in the same way. Areas are in the reading order of their first tiles.
-- Every loose tile is in a lifted area. A lifted area has a loose tile and no firm one, and has every
-  loose tile or gap that shares an edge with one of its tiles.
-- Each pattern that has a replica has one color trial, and no other pattern has any.
-- An area's total is one setup, its treatments and its replicas with their firing, at the given rates.
-  The amount before VAT is the sum of the quote's parts, and a minimum adds just what's short.
-- A `Quote` has its treatments, color trials and treatments' minimums in the order of the rates.
+- **Reading.** Just the maps described above are accepted, and each word before a comment is read as the
+  tile in its own row and column. Names are composed, and once the rates' JSON is decoded, each keeps its
+  own prices and order. No pattern is accepted whose name a map couldn't hold.
+- **Areas.** Each damaged tile is in one area. An area is joined edge to edge, and shares no edge with
+  another that's worked in the same way. A lifted area has a loose tile, no firm one, and every loose tile
+  or gap beside it, and no loose tile is worked in place. Areas are numbered in reading order.
+- **Charges.** An area pays for one setup, and each of its tiles once for each treatment that it requires
+  and no other, at the given rates. Only an `X` or an `M` gets a replica, which is of the pattern that it
+  names and is charged once. A pattern has one color trial if it has a replica, and otherwise none.
+- **The kiln.** Each replica has one place in a load, and a pattern is in as few loads as it needs. No
+  load is empty or overfull, and no two in a visit would fit together. A load's shares add up to its
+  price, and are equal to within a cent.
+- **Totals.** Each area and each visit adds up, and a minimum adds just what the visit is short. Its VAT
+  is charged once, is rounded as above, and changes no other charge.
+- **Stages.** A stage has just the areas that were asked for, with their ordinary setups and treatments,
+  and the others are listed as not quoted. A pattern is tried, fired and paid for in the first stage that
+  needs it. The stages add up to the whole job's total and VAT. One stage with every area costs what the
+  ordinary quote does, and if no area is left out, so do "the same areas in one stage".
+- **Refusals.** Pricing refuses a step or a tile's pattern that has no price. It refuses stages if an area
+  doesn't exist or is given twice, if one has no area, or if two have the rest. Its only other refusal is
+  of a job that's too large to add up. An ordinary quote never is, if it would be under 92 quadrillion
+  euros with every tile charged for everything (src/ceiling.stet).
+- **The report's amounts.** The listed charges and the VAT add up to the total, and the lines for VAT add
+  up to the total below them. Each area and each stage, when it's written out alone, adds up to its own.
+- **The command.** It writes the report for the files and stages that it read, and exits with 3 if that
+  write fails. It exits with 0 only once it has written a quote or the help.
 
-**Refusals.** `price` refuses a job if a step, or a pattern on the panel, has no price. Any other
-job gets a quote, unless it's too large to add up. That can't happen if it would cost less than 92
-quadrillion euros, with every tile charged for everything, the job's minimum and VAT (src/ceiling.stet).
-A million tiles, with a thousand treatments and a thousand patterns at a million euros each, are well
-within that.
-
-**From the map to the quote.** These are proved from the map's own text (src/map_to_quote.stet).
-
-- `parse_map` accepts just the maps that are described above, and reads each word as the tile in its own
-  row and column. So every tile before a comment is read whole, or the map is refused.
-- An `X` or an `M` gets one replica of the pattern that it names, by that name's composed form, and
-  nothing else gets any.
-- A tile gets just the steps that its marks call for.
-- A tile with an `L` is lifted, and a firm tile never is. A lifted area has an `L`, and every `L` or `M`
-  that shares an edge with it.
-- `parse_rates` accepts no pattern whose name has a `#`, or wouldn't be one word on a map.
-- Once the JSON is decoded, `parse_rates` gives every treatment, pattern and step its composed name, and
-  keeps their prices and their order. It never merges two of them. That the whole quote, or the refusal,
-  is then the same in any spelling is only tested.
-
-**Stages.** These hold for every quote in stages, for any panel, rates and stages. The proofs begin once
-the stages have been read. Reading them, from `--stage` or from the lists that `price_in_stages` is
-given, is only tested.
-
-- A stage has just the areas that were asked for. Each area is in one stage or is listed as not quoted,
-  and has the tiles, setup and treatments that it has in the ordinary quote.
-- A replica for a quoted area is charged once, and has one place in a load, in its own stage or an
-  earlier one. The stage that fires it pays for it. No other tile has a replica or a place.
-- A pattern that's fired has one trial, in the first stage that needs it, and all its replicas are fired
-  there, in as few loads as they need. No other pattern has a trial.
-- No load is empty or overfull, and no two of a stage's loads would fit in the kiln together. A load's
-  shares add up to its price, and are equal to within a cent. Its number runs on from those before it.
-- A stage's amount before VAT is the sum of its parts, and each minimum adds just what that stage is
-  short. The stages add up to the total.
-- One stage with every area costs what the ordinary quote does. If no area is left out, so do "the same
-  areas in one stage".
-- Stages are refused if an area doesn't exist or is given twice, if one has no area, or if two have the
-  rest. A job that `price` refuses is refused in stages too. The only other refusal is for a job that's
-  too large to add up. That a job of ordinary size never gets that refusal is only tested.
-
-**VAT.** These hold for any panel, rates and stages.
-
-- The total of an ordinary quote, or of a stage, is its amount before VAT and the VAT on that, once, to
-  the nearest cent with half a cent going up.
-- VAT changes no other charge, so the amount before VAT is what the total would be without it.
-- In stages, the whole job's VAT and its amount before VAT are the sums of the stages', and add up to the
-  total. That VAT is within half a cent for each stage of the exact percent.
-
-**The printed quote.** These are proved of the amounts on the report's lines. Turning them into text is
-only tested.
-
-- The listed charges and the whole job's VAT add up to the total, with or without stages.
-- Unless the rate is 0, the amount before VAT and the VAT are just above the total and each stage's, and
-  add up to it. They're shown nowhere else.
-- An area's charges add up to that area's total, and a stage's charges and VAT to that stage's total. In
-  stages, this is proved for each area and each stage written out alone. That the whole report shows
-  those same totals is only tested.
-
-**The command.** The quote that it writes is the report for the two files that it was given, in
-the stages that it read. It exits with 3 if writing the quote or the help fails, and with 0 only if it
-has written one of them.
-
-Reading a map and pricing it, at once or in stages, never panic, unless memory runs out. The proofs
-don't say how long a call takes, or that it ends.
+Reading a map and pricing it never panic, unless memory runs out. The proofs don't say how long a call
+takes, or that it ends.
 
 ## What's only tested
-- Reading the rates from JSON, including `vat_percent` and the limit of two digits after a price's
-  point, and that valid rates are accepted.
-- The report's text: its wording and order, which charge stands on which line, the working beside it,
-  the columns, the plan of the areas and the list of kiln loads. So is that writing it out never panics.
-- The amount that's printed for `The same areas in one stage`, and the printed list of areas not quoted.
-- That the kiln is filled by the two steps above: which load a replica goes into, its place there, and
-  that the first ones pay the odd cents.
-- Which stage a refusal names.
-- In stages, the order of the areas and trials, the area that a replica is listed as made ahead for, the
-  lines for what was made earlier, and the price in one stage, with its VAT, when some areas are left
-  out.
-- The messages, the exit codes 1 and 2, and that the command prints a quote for every valid job.
+- **Reading.** Decoding the rates, with the limit of two digits after a price's point. Reading the stages,
+  from `--stage` or from a caller's lists. That the whole quote, or the refusal, is the same however an
+  accent is stored.
+- **The kiln.** Which load a replica goes into, its place there, and who pays the odd cents.
+- **Stages.** The order of their areas and trials, and what's listed as made ahead for an area or as made
+  earlier. The price in one stage when areas are left out. Which stage a refusal names, and that a job
+  of ordinary size is never too large.
+- **The report's text.** Its wording, order and columns, which charge is on which line, the working, the
+  plan, and the lists of loads and of areas not quoted. That a whole report in stages shows each area's
+  and each stage's own total, and that writing a report never panics.
+- **The command.** Its messages, the exit codes 1 and 2, and that every valid job gets a quote.
 
-Apart from examples, whole quotes for generated panels and rates are compared with an independent
-model. For generated jobs with up to 30 treatments and 20 patterns, the kiln's loads and the printed
-quote are compared with plain versions, and the quote is added up again from its text. The same is done
-in up to six stages, whose prices are compared with a model too. The built command is run on panels of
-90,000 tiles, one of them with 45,000 patterns and one in 10,001 stages, and with a closed pipe, a
-closed output and a full disk. The library is added to a new project, which runs the example
-above.
+Besides the restorer's worked cases, the tests compare generated jobs, at once and in stages, with slow
+models of the prices, the kiln and the report, and add each quote up again from its text. Scripts run the
+built command on panels of 90,000 tiles and with its output lost, and try this page's first quote and its
+library example. To run all of this, use `stet prove` and then `stet test --scripts`.
+
+[NOTES.md](NOTES.md) has the rules that must always hold, and the smaller ones that this page leaves out.
