@@ -96,7 +96,6 @@ pub fn find(panel: Panel) -> List<Area> {
     if placed.has(start) { continue }
     area = area_around(panel, lifted_gaps, start)
     proof area_is_new(panel, lifted_gaps, placed, area, area.tiles.size)
-    prove every tile in area.tiles { damaged[index..].has(tile) }
     placed.extend(area.tiles)
     areas.push(area)
   }

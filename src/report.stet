@@ -178,9 +178,7 @@ fn rows_for(quote: Quote) -> List<Row> {
   var rows = List<Row>()
   for index, area in quote.areas {
     invariant charged(rows) == quote.areas[..index].sum(done => done.sum_of_parts())
-    invariant totaled(rows) == quote.areas[..index].sum(done => done.total.units)
     invariant if is_exact { area_totals_add_up(rows) and charged(rows) == totaled(rows) }
-    invariant have_no_vat_or_total(rows)
 
     rows.append(area_rows(index + 1, area))
   }

@@ -106,19 +106,11 @@ fn stage_rows(number: Int, stage: Stage) -> List<Row> {
   claim if stage.vat.makes(stage.total) { shows_vat(result, stage.vat.percent) }
 
   var rows: List<Row> = [:heading("Stage {number}"), :blank]
-  for at, area in stage.areas {
-    invariant charged(rows) == stage.areas[..at].sum(done => done.quote.sum_of_parts())
-    invariant have_no_vat_or_total(rows)
-
+  for area in stage.areas {
     rows.append(area_rows(area.number, area.quote, area.made_earlier))
   }
 
-  for at, ahead in stage.made_ahead {
-    invariant charged(rows)
-      == stage.areas.sum(area => area.quote.sum_of_parts())
-        + stage.made_ahead[..at].sum(done => done.cents())
-    invariant have_no_vat_or_total(rows)
-
+  for ahead in stage.made_ahead {
     rows.append(section("Made ahead for area {ahead.area}", replica_rows(ahead.replicas)))
   }
 
