@@ -103,6 +103,8 @@ pub fn price(panel: Panel, rates: Rates, choices: [Choice]) -> StagedQuote {
   ordinary = quote.price(panel, rates)
   stage_of = schedule.assign(choices, ordinary.areas.map(area => area.method))
   orders = replicas.orders(panel, rates)
+  in_one_stage = cost_in_one_stage(proof_only(panel), rates, ordinary, orders, stage_of)
+
   divided = division.divide(ordinary, orders, stage_of, choices.size)
   spec job = Job { panel, rates, ordinary, orders, stage_of, divided }
   proof work_can_be_priced(job)
@@ -117,7 +119,7 @@ pub fn price(panel: Panel, rates: Rates, choices: [Choice]) -> StagedQuote {
   StagedQuote {
     vat: vat_of_all(stages, rates.vat_percent),
     total: money.total(stages.map(stage => stage.total)),
-    in_one_stage: cost_in_one_stage(proof_only(panel), rates, ordinary, orders, stage_of),
+    in_one_stage,
     areas_not_quoted: left_out(stage_of, ordinary.areas.size),
     ordinary,
     stages,

@@ -15,9 +15,13 @@ pub proof fn vat_changes_no_stage(panel: Panel, rates: Rates, choices: [Choice])
     quote.vat_changes_no_charge(panel, rates)
     spec stage_of = schedule.assign(choices, priced.ordinary.areas.map(area => area.method))
     spec orders = replicas.orders(panel, rates)
+
+    // VAT changes neither the areas nor the orders.
+    prove priced.ordinary.areas == without.ordinary.areas
+    prove orders == replicas.orders(panel, untaxed)
     spec divided = division.divide(priced.ordinary, orders, stage_of, choices.size)
 
-    // The work is divided in the same way with VAT as without it.
+    // So the work is divided in the same way with VAT as without it.
     prove identical(divided, division.divide(without.ordinary, orders, stage_of, choices.size))
     prove are_priced_in_turn(priced.stages, divided, priced.ordinary.areas, rates)
     prove are_priced_in_turn(without.stages, divided, priced.ordinary.areas, untaxed)
