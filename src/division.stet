@@ -83,6 +83,20 @@ pub fn divide(ordinary: Quote, orders: [Order], schedule: Schedule, stage_count:
   })
 
   prove stages.map(work => work.orders) == made
+
+  // These keep the proof short enough for a program that has this library as a package.
+  prove every index, work in stages {
+    work.areas == numbers.filter(number => schedule.get(number) == index + 1)
+  }
+
+  prove every index, work in stages {
+    work.orders == quoted.filter(order => made_in.get(order.pattern) == index + 1)
+  }
+
+  prove every index, work in stages {
+    work.trials == ordinary.color_trials.filter(trial => made_in.get(trial.pattern) == index + 1)
+  }
+
   Division { stages, area_of, made_in }
 }
 

@@ -92,6 +92,13 @@ proof fn work_is_well_formed(job: Job, index: Int) {
         0
       }
   } by {
+    // This keeps the proof short enough for a program that has this library as a package.
+    prove work.orders.count(order => order.tile == tile) == job.orders.count(order => {
+      order.tile == tile
+        and setter(job, order.tile) is not none
+        and job.divided.made_in.get(order.pattern) == index + 1
+    })
+
     count_same(
       job.orders,
       order => order.tile == tile
